@@ -1,0 +1,61 @@
+// One night's work: the kitchen, and the jobs that its orders add up to.
+import ./clock { Minute }
+import ./recipes { Dish, Step }
+
+pub const bakers: List<Text> = ["Ana", "Ben"]
+
+// One step of one order. Its label is the order's letter and the step's number, as in B2.
+pub data Job { order: Size, label: Text, step: Step }
+
+// An order's jobs are next to each other, in the order of its recipe. Elsewhere, a job is known by
+// its position in `jobs`.
+pub data Night {
+  arrival: Minute,  // when the bakers come in
+  bowls: Size,
+  shelves: Size,
+  dishes: List<Dish>,
+  jobs: List<Job>,
+}
+
+// A start time for each of a night's jobs, or none if it hasn't been given one.
+pub type Plan = List<Minute?>
+
+pub fn letter(order: Size) -> Char {
+  require order < 26
+
+  Char(u8('A' + order))
+}
+
+pub fn Night.new(dishes: [Dish], arrival: Minute, bowls: Size, shelves: Size) -> Night {
+  var jobs = List<Job>()
+  for order, dish in dishes {
+    for index, step in dish.steps() {
+      jobs.push(Job { order, label: "{letter(order)}{index + 1}", step })
+    }
+  }
+
+  Night { arrival, bowls, shelves, dishes, jobs }
+}
+
+pub fn Night.blank_plan(self) -> Plan { List.filled(@jobs.size, none) }
+
+pub fn Night.jobs_of(self, order: Size) -> List<Size> {
+  var found = List<Size>()
+  for index, job in @jobs {
+    if job.order == order { found.push(index) }
+  }
+
+  found
+}
+
+pub fn Night.is_last(self, job: Size) -> Bool {
+  job + 1 == @jobs.size or @jobs[job + 1].order != @jobs[job].order
+}
+
+test "orders become labeled jobs" {
+  night = Night([:scones, :buns], 240, bowls: 1, shelves: 2)
+  expect night.jobs.map(job => job.label).join(" ") == "A1 A2 A3 B1 B2 B3 B4"
+  expect night.jobs_of(1) == [3, 4, 5, 6]
+  job = each(0..7)
+  expect night.is_last(job) == (job is 2 | 6)
+}
