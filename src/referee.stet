@@ -1,0 +1,163 @@
+// Finds everything that's wrong with a plan, whether or not it's complete.
+import ./clock { Minute, opening }
+import ./night { Night, bakers }
+import ./rules
+
+pub type Resource = baker | bowl | shelf
+
+// The minutes from `from` up to, but not including, `until`.
+pub data Span { from: Int, until: Int }
+
+pub type Shortage = too_few(Resource) | two_heats
+
+pub type Clash =
+  | before_arrival(job: Size)
+  | short_wait(job: Size, waited: Int)  // negative if what follows doesn't even let the job end
+  | long_wait(job: Size, waited: Int)
+  | overlap(shortage: Shortage, jobs: List<Size>, span: Span)
+
+pub fn Resource.supply(self, night: Night) -> Size {
+  match self {
+    :baker => bakers.size
+    :bowl => night.bowls
+    :shelf => night.shelves
+  }
+}
+
+// When the wait after a job is over, if that's known yet.
+pub fn wait_end(night: Night, plan: [Minute?], job: Size) -> Minute? {
+  if night.is_last(job) { opening } else { plan[job + 1] }
+}
+
+// When a job holds a resource. It's none if the job has no time, or doesn't need that resource.
+pub fn holding(night: Night, plan: [Minute?], job: Size, resource: Resource) -> Span? {
+  from = try plan[job]
+  step = night.jobs[job].step
+  done = from + step.minutes
+  match (resource, step.need) {
+    (:baker, :hands | :bowl) | (:shelf, :oven(_)) => Span { from, until: done }
+    (:bowl, :bowl) => Span { from, until: wait_end(night, plan, job) else (done + step.wait.least) }
+    else => none
+  }
+}
+
+spec fn needs(night: Night, plan: [Minute?], job: Int, resource: Resource, minute: Int) -> Bool {
+  match resource {
+    :baker => rules.needs_baker(night, plan, job, minute)
+    :bowl => rules.is_in_bowl(night, plan, job, minute)
+    :shelf => rules.is_in_oven(night, plan, job, minute)
+  }
+}
+
+fn holders(night: Night, plan: [Minute?], resource: Resource, minute: Int) -> List<Size> {
+  require plan.size == night.jobs.size
+  claim result.size
+    == range_list(0, plan.size).count(job => needs(night, plan, job, resource, minute))
+  claim every job in result {
+    job < plan.size and needs(night, plan, job, resource, minute)
+  }
+
+  claim every job in 0..plan.size {
+    if needs(night, plan, job, resource, minute) { result.has(job) }
+  }
+
+  var found = List<Size>()
+  for job in 0..plan.size {
+    if holding(night, plan, job, resource) is some(span) and span.from <= minute < span.until {
+      found.push(job)
+    }
+  }
+
+  found
+}
+
+// Records a minute's overlap, as part of the minute before's if that had the same jobs.
+fn add_overlap(edit found: List<Clash>, shortage: Shortage, jobs: [Size], minute: Minute) {
+  claim not found.is_empty()
+
+  for edit clash in found {
+    if edit clash is :overlap(kind, others, span) {
+      if kind == shortage and others == jobs and span.until == minute {
+        span.until = minute + 1
+        return
+      }
+    }
+  }
+
+  found.push(:overlap(shortage, jobs, Span { from: minute, until: minute + 1 }))
+}
+
+fn add_crowding(
+  edit found: List<Clash>,
+  night: Night,
+  plan: [Minute?],
+  resource: Resource,
+  minute: Minute,
+) {
+  require plan.size == night.jobs.size
+  claim found.is_empty()
+    == ((old found).is_empty() and match resource {
+      :baker => rules.has_enough_bakers(night, plan, minute)
+      :bowl => rules.has_enough_bowls(night, plan, minute)
+      :shelf => rules.has_enough_shelves(night, plan, minute)
+    })
+
+  jobs = holders(night, plan, resource, minute)
+  if jobs.size > resource.supply(night) {
+    add_overlap(edit found, :too_few(resource), jobs, minute)
+  }
+}
+
+fn add_mixed_heats(edit found: List<Clash>, night: Night, plan: [Minute?], minute: Minute) {
+  require plan.size == night.jobs.size
+  claim found.is_empty() == ((old found).is_empty() and rules.has_one_heat(night, plan, minute))
+
+  trays = holders(night, plan, :shelf, minute)
+  if trays.any(tray => night.jobs[tray].step.need != night.jobs[trays[0]].step.need) {
+    add_overlap(edit found, :two_heats, trays, minute)
+  }
+}
+
+fn add_overlaps(edit found: List<Clash>, night: Night, plan: [Minute?], minute: Minute) {
+  require plan.size == night.jobs.size
+  claim found.is_empty() == ((old found).is_empty() and rules.kitchen_copes(night, plan, minute))
+
+  add_crowding(edit found, night, plan, :baker, minute)
+  add_crowding(edit found, night, plan, :bowl, minute)
+  add_crowding(edit found, night, plan, :shelf, minute)
+  add_mixed_heats(edit found, night, plan, minute)
+}
+
+fn add_mistimings(edit found: List<Clash>, night: Night, plan: [Minute?], job: Size) {
+  require job < plan.size == night.jobs.size
+  claim found.is_empty() == ((old found).is_empty() and rules.is_on_time(night, plan, job))
+
+  start = plan[job] else return
+  if start < night.arrival { found.push(:before_arrival(job)) }
+
+  over = wait_end(night, plan, job) else return
+  step = night.jobs[job].step
+  waited = over - (start + step.minutes)
+  if waited < step.wait.least { found.push(:short_wait(job, waited)) }
+  if waited > step.wait.most { found.push(:long_wait(job, waited)) }
+}
+
+// Lists the mistimed jobs, and then the overlaps in the order that they begin.
+pub fn clashes(night: Night, plan: [Minute?]) -> List<Clash> {
+  require plan.size == night.jobs.size
+  claim result.is_empty() == rules.breaks_no_rule(night, plan)
+
+  var found = List<Clash>()
+  for job in 0..plan.size { add_mistimings(edit found, night, plan, job) }
+  for minute in 0..opening { add_overlaps(edit found, night, plan, minute) }
+  found
+}
+
+pub fn accepts(night: Night, plan: [Minute?]) -> Bool {
+  require plan.size == night.jobs.size
+
+  // Any working schedule is accepted, and no other is.
+  claim result == rules.works(night, plan)
+
+  plan.all(start => start is not none) and clashes(night, plan).is_empty()
+}
