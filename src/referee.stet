@@ -142,6 +142,12 @@ fn add_mistimings(edit found: List<Clash>, night: Night, plan: [Minute?], job: S
   if waited > step.wait.most { found.push(:long_wait(job, waited)) }
 }
 
+// Picks two trays that need different heats out of a `two_heats` overlap.
+pub fn at_odds(night: Night, trays: [Size]) -> [Size; 2] {
+  other = trays.first_where(tray => night.jobs[tray].step.need != night.jobs[trays[0]].step.need)
+  [trays[0], other else panic("the trays all need the same heat")]
+}
+
 // Lists the mistimed jobs, and then the overlaps in the order that they begin.
 pub fn clashes(night: Night, plan: [Minute?]) -> List<Clash> {
   require plan.size == night.jobs.size
