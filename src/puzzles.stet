@@ -9,7 +9,7 @@ import ./solver
 pub type Number = Int where it >= 1
 
 // The chart of a night that began any sooner wouldn't fit in 80 columns.
-const earliest_arrival: Minute = 3 * 60 + 10
+const earliest_arrival: Minute = 3 * 60 + 20
 
 // A drawn night has to start this much sooner than its slowest order alone would.
 const least_crowding = 15

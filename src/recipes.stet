@@ -13,19 +13,20 @@ pub data Wait { verb: Text, least: Pause, most: Pause } where least <= most
 
 pub data Step { verb: Text, need: Need, minutes: Length, wait: Wait }
 
-pub table Dish | title: Str {
-  baguettes    | "Baguettes"
-  brioche      | "Brioche"
-  buns         | "Cinnamon buns"
-  cottage_loaf | "Cottage loaf"
-  croissants   | "Croissants"
-  focaccia     | "Focaccia"
-  muffins      | "Muffins"
-  pretzels     | "Pretzels"
-  rye          | "Rye loaf"
-  scones       | "Scones"
-  tarts        | "Custard tarts"
-  turnovers    | "Apple turnovers"
+// A short title fits beside the chart.
+pub table Dish | title: Str        | short_title: Str {
+  baguettes    | "Baguettes"       | "Baguettes"
+  brioche      | "Brioche"         | "Brioche"
+  buns         | "Cinnamon buns"   | "Buns"
+  cottage_loaf | "Cottage loaf"    | "Cottage"
+  croissants   | "Croissants"      | "Croissant"
+  focaccia     | "Focaccia"        | "Focaccia"
+  muffins      | "Muffins"         | "Muffins"
+  pretzels     | "Pretzels"        | "Pretzels"
+  rye          | "Rye loaf"        | "Rye"
+  scones       | "Scones"          | "Scones"
+  tarts        | "Custard tarts"   | "Tarts"
+  turnovers    | "Apple turnovers" | "Turnovers"
 }
 
 fn step(verb: Str, need: Need, minutes: Length, wait: Str, least: Pause, most: Pause) -> Step {

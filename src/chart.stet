@@ -1,0 +1,163 @@
+// Draws the night, with two columns for every five minutes.
+import ./clock { Minute, opening }
+import ./night { Night, bakers, letter }
+import ./referee { Clash, Resource, Span }
+import ./rota
+
+pub const legend = "= hands   # oven   ~ waiting   ! clash   (two columns are five minutes)"
+
+const name_width = 11
+const minutes_per_tick = 15
+
+type Row { arrival: Minute, cells: List<u8> }
+
+fn column(arrival: Minute, minute: Int) -> Int { ((minute - arrival) * 2).floor_div(5) }
+
+fn ticks(night: Night) -> List<Int> {
+  var minutes = List<Int>()
+  for minute in Int(night.arrival).round_up(minutes_per_tick)..=opening by minutes_per_tick {
+    minutes.push(minute)
+  }
+
+  minutes
+}
+
+fn Row.new(night: Night) -> Row {
+  var row = Row { arrival: night.arrival, cells: List.filled(column(night.arrival, opening), ' ') }
+  for minute in ticks(night) { row.paint(Span { from: minute, until: minute + 3 }, '.') }
+  row
+}
+
+// Fills a span, beginning with its label. What's outside the night is cut off.
+fn Row.paint(edit self, span: Span, fill: u8, label: Str = "") {
+  first = max(column(@arrival, span.from), 0)
+  for at in first..min(column(@arrival, span.until), @cells.size) {
+    @cells[at] = label.get(at - first) else fill
+  }
+}
+
+// Marks at least one column, however short the span is, or far outside the night.
+fn Row.flag(edit self, span: Span) {
+  @paint(span, '!')
+  @cells[column(@arrival, span.from).clamp(0, @cells.size - 1)] = '!'
+}
+
+fn Row.line(self, name: Str) -> Text { "{name.pad_end(name_width)}|{@cells.utf8_lossy()}|" }
+
+fn Row.paint_work(edit self, night: Night, job: Size, from: Int) {
+  step = night.jobs[job].step
+  fill: u8 = if step.need is :oven(_) { '#' } else { '=' }
+  @paint(Span { from, until: from + step.minutes }, fill, night.jobs[job].label)
+}
+
+fn axis(night: Night) -> Text {
+  var line = ""
+  for minute in ticks(night) {
+    line = line.pad_end(name_width + 1 + column(night.arrival, minute)) + clock.format(minute)
+  }
+
+  line
+}
+
+fn order_line(night: Night, plan: [Minute?], order: Size) -> Text {
+  var row = Row(night)
+  for job in night.jobs_of(order) {
+    start = plan[job] else continue
+    step = night.jobs[job].step
+    done = start + step.minutes
+    until = referee.wait_end(night, plan, job) else (done + step.wait.least)
+    row.paint(Span { from: done, until }, '~')
+  }
+
+  // The work goes on top, so that a wait can't hide a job that's out of order.
+  for job in night.jobs_of(order) {
+    if plan[job] is some(start) { row.paint_work(night, job, start) }
+  }
+
+  row.line("{letter(order)} {night.dishes[order].short_title}")
+}
+
+fn unit_name(night: Night, resource: Resource, unit: Size) -> Text {
+  if unit >= resource.supply(night) { return "No {resource.name}!" }
+  match resource {
+    :baker => bakers[unit]
+    :bowl => "Bowl {unit + 1}"
+    :shelf => "Shelf {unit + 1}"
+  }
+}
+
+// Has a row for each baker, bowl or shelf, and more rows for any jobs that they can't take.
+fn resource_lines(night: Night, plan: [Minute?], resource: Resource) -> List<Text> {
+  var rows = List.filled(resource.supply(night), Row(night))
+  for booking in rota.bookings(night, plan, resource) {
+    if booking.unit == rows.size { rows.push(Row(night)) }
+    rows[booking.unit].paint(booking.span, '~')
+    rows[booking.unit].paint_work(night, booking.job, booking.span.from)
+  }
+
+  List.filled_by(rows.size, unit => rows[unit].line(unit_name(night, resource, unit)))
+}
+
+// A time that the oven spends at one heat. It has none if its trays need different ones.
+data Stretch { heat: Int?, span: Span }
+
+fn stretches(night: Night, plan: [Minute?]) -> List<Stretch> {
+  var found = List<Stretch>()
+  for tray in rota.bookings(night, plan, :shelf) {
+    :oven(heat) = night.jobs[tray.job].step.need else panic("only baking takes a shelf")
+    if edit found.last() is some(last) {
+      if tray.span.from < last.span.until {
+        if last.heat != heat { last.heat = none }
+        last.span.until = max(last.span.until, tray.span.until)
+        continue
+      }
+    }
+
+    found.push(Stretch { heat, span: tray.span })
+  }
+
+  found
+}
+
+fn heat_line(night: Night, plan: [Minute?]) -> Text {
+  var row = Row(night)
+  for stretch in stretches(night, plan) {
+    row.paint(stretch.span, '-', stretch.heat.map(heat => "{heat}") else "???")
+  }
+
+  row.line("Oven heat")
+}
+
+fn clash_span(night: Night, plan: [Minute?], clash: Clash) -> Span {
+  match clash {
+    :before_arrival(_) => Span { from: night.arrival, until: night.arrival }
+    :overlap(_, _, span) => span
+    :short_wait(job, waited) | :long_wait(job, waited) => {
+      over = referee.wait_end(night, plan, job) else panic("a wait that clashes has an end")
+      wait = night.jobs[job].step.wait
+      if waited < wait.least {
+        Span { from: over, until: over + wait.least - waited }
+      } else {
+        Span { from: over + wait.most - waited, until: over }
+      }
+    }
+  }
+}
+
+pub fn draw(night: Night, plan: [Minute?]) -> List<Text> {
+  rule = Row { arrival: night.arrival, cells: List.filled(column(night.arrival, opening), '-') }
+  var lines: List<Text> = [axis(night)]
+  for order in 0..night.dishes.size { lines.push(order_line(night, plan, order)) }
+  lines.push(rule.line(""))
+  for resource in Resource.all { lines += resource_lines(night, plan, resource) }
+  lines.push(heat_line(night, plan))
+
+  clashes = referee.clashes(night, plan)
+  if not clashes.is_empty() {
+    var row = Row(night)
+    for clash in clashes { row.flag(clash_span(night, plan, clash)) }
+    lines.push(row.line("Clashes"))
+  }
+
+  lines
+}
