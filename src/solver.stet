@@ -39,6 +39,17 @@ fn recipe_gaps(night: Night, plan: [Minute?]) -> Gaps? {
   gaps
 }
 
+// The earliest and latest that a job could start, going only by the rest of its own order.
+pub fn window(night: Night, plan: [Minute?], job: Size) -> (Minute, Minute)? {
+  var own = night.blank_plan()
+  for other in night.jobs_of(night.jobs[job].order) {
+    if other != job { own[other] = plan[other] }
+  }
+
+  gaps = try recipe_gaps(night, own)
+  (-gaps.most(job, midnight(night)), latest_start(night, gaps, job))
+}
+
 // Has `first` give up a resource before `second` takes it.
 fn make_way(night: Night, first: Size, second: Size, resource: Resource) -> Gap {
   (earlier, minutes) = match resource {
