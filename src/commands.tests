@@ -1,0 +1,50 @@
+import ./samples { at, plan_of }
+
+fn two_orders() -> Night { Night([:muffins, :scones], at("4:30"), bowls: 1, shelves: 1) }
+
+fn played(line: Str) -> Plan {
+  night = two_orders()
+  :moves(moves) = parse(night, line) else panic("the line has no moves")
+  after(night, night.blank_plan(), moves)
+}
+
+fn refusal(line: Str) -> Text {
+  _ = played(line) catch e { return e.reason }
+  panic("the line was accepted")
+}
+
+test "jobs are placed, moved and cleared" {
+  expect played("a2 5:07") == plan_of("- 5:07 - - - -")
+  expect played("  A1 500, B3 5.40 ") == plan_of("5:00 - - - - 5:40")
+  expect played("A1 5:00 A1 +7 A1 -2") == plan_of("5:05 - - - - -")
+  expect after(two_orders(), played("A 5:00 B 5:00"), [Move { jobs: [1, 3], change: :clear }])
+    == plan_of("5:00 - 5:25 - 5:15 5:30")
+  expect parse(two_orders(), "clear a2 b")
+    == :moves([Move { jobs: [1], change: :clear }, Move { jobs: [3, 4, 5], change: :clear }])
+}
+
+test "an order is placed with its shortest waits, and moves as one" {
+  expect played("B 5:00") == plan_of("- - - 5:00 5:15 5:30")
+  expect played("B1 5:00 B3 5:40 B -10") == plan_of("- - - 4:50 - 5:30")
+}
+
+test "words" {
+  expect parse(two_orders(), "UNDO") == :simple(:undo)
+  expect parse(two_orders(), "") == :simple(:chart)
+  expect parse(two_orders(), "night 12") == :go_to(12)
+}
+
+test "a mistake is named" {
+  expect refusal("C1 5:00")
+    == "\"c1\" isn't one of tonight's jobs or orders. Type help to see the commands."
+  expect refusal("a1") == "Give it a time, as in A1 4:30."
+  expect refusal("A1 7:00") == "\"7:00\" isn't a time from 0:00 to 6:00."
+  expect refusal("A1 +x") == "\"+x\" isn't a number of minutes, such as +5."
+  expect refusal("A1 +5") == "A1 has no time to move yet."
+  expect refusal("A 5:40") == "A3 would start after 6:00."
+  expect refusal("A1 5:00 A1 +9223372036854775807") == "A1 would start after 6:00."
+  expect refusal("A1 5:00 A1 -9223372036854775808") == "A1 would start before midnight."
+  expect refusal(each("night", "night 0", "night 1 2")) == "Give a night's number, as in night 3."
+  expect refusal("undo 2") == "Type undo by itself."
+  expect not refusal("\u{1b}[2J").has(0x1b)
+}
