@@ -18,7 +18,11 @@ pub data Refusal { reason: Text }
 
 fn refuse(reason: Str) -> never { fail Refusal { reason } }
 
-fn quoted(word: Str) -> Text { "\"{printf.replace_control_chars(word)}\"" }
+// Echoes enough of a word to recognize it, safely and on one line.
+fn quoted(word: Str) -> Text {
+  shown = word.first_bytes(24)
+  "\"{printf.replace_control_chars(shown)}{if shown.size < word.size { "..." } else { "" }}\""
+}
 
 // Returns the job that a label names, or all of an order's for its letter.
 fn parse_jobs(night: Night, word: Str) -> List<Size> {

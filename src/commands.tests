@@ -46,5 +46,6 @@ test "a mistake is named" {
   expect refusal("A1 5:00 A1 -9223372036854775808") == "A1 would start before midnight."
   expect refusal(each("night", "night 0", "night 1 2")) == "Give a night's number, as in night 3."
   expect refusal("undo 2") == "Type undo by itself."
+  expect refusal("x".repeat(200)).starts_with("\"{"x".repeat(24)}...\" isn't")
   expect not refusal("\u{1b}[2J").has(0x1b)
 }

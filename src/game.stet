@@ -1,0 +1,85 @@
+// A game takes a line and returns its reply.
+import ./clock
+import ./commands { Command, Move, Refusal }
+import ./night { Plan }
+import ./puzzles { Puzzle }
+import ./screens { Lines, paragraph, stack }
+
+type Board { puzzle: Frozen<Puzzle>, plan: Plan }
+
+pub type Game { board: Board, past: List<Board> = [] }
+
+fn Board.new(number: puzzles.Number) -> Board {
+  puzzle = Puzzle(number)
+  Board { plan: puzzle.night.blank_plan(), puzzle: Frozen.of(puzzle) }
+}
+
+fn Board.order_list(self) -> Lines { screens.order_list(@puzzle, @plan) }
+
+fn Board.progress(self) -> Lines { screens.progress(@puzzle.night, @plan) }
+
+pub fn Game.new(number: puzzles.Number) -> Game { Game { board: Board(number) } }
+
+pub fn Game.introduction(self) -> Lines {
+  example = "A1 {clock.format(@board.puzzle.night.arrival)}"
+  stack([@board.order_list(), ["Type a job and its start time, as in {example}."]])
+}
+
+// Shows the cards of the orders that have changed, and then the night.
+fn Game.changes_since(self, before: Board) -> Lines {
+  night = @board.puzzle.night
+  if before.puzzle.number != @board.puzzle.number {
+    return stack([@board.order_list(), @board.progress()])
+  }
+
+  var orders = List<Size>()
+  for index, job in night.jobs {
+    if before.plan[index] != @board.plan[index] { orders.push_unique(job.order) }
+  }
+
+  stack([screens.cards_of(night, @board.plan, orders), @board.progress()])
+}
+
+fn Game.advance(edit self, take board: Board) {
+  if board != @board { @past.push(replace(edit @board, board)) }
+}
+
+fn Game.play(edit self, moves: [Move]) -> Lines {
+  before = copy @board
+  @advance(Board { ..before, plan: commands.after(before.puzzle.night, before.plan, moves) })
+  @changes_since(before)
+}
+
+fn Game.undo(edit self) -> Lines {
+  board = @past.pop() else return ["There's nothing to undo."]
+  undone = replace(edit @board, board)
+  @changes_since(undone)
+}
+
+fn Game.go_to(edit self, number: puzzles.Number) -> Lines {
+  @advance(Board(number))
+  @introduction()
+}
+
+fn Game.obey(edit self, command: Command) -> Lines? {
+  match command {
+    :moves(moves) => @play(moves)
+    :go_to(number) => @go_to(number)
+    :simple(:show) => stack([@board.order_list(), @board.progress()])
+    :simple(:chart) => @board.progress()
+    :simple(:undo) => @undo()
+    :simple(:answer) => screens.answer(@board.puzzle)
+    :simple(:nights) => screens.nights()
+    :simple(:next) => {
+      @go_to(@board.puzzle.number.checked_add(1)
+        else fail Refusal { reason: "That was the last night." })
+    }
+    :simple(:help) => screens.help.lines().map(line => "{line}")
+    :simple(:quit) => none
+  }
+}
+
+// Returns none when the player quits.
+pub fn Game.reply(edit self, line: Str) -> Lines? {
+  @obey(commands.parse(@board.puzzle.night, line)) catch refusal { paragraph(refusal.reason) }
+}

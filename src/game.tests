@@ -1,0 +1,71 @@
+const victory = "Six o'clock, and everything is warm!"
+
+fn Game.say(edit self, line: Str) -> Text { (@reply(line) else panic("the game ended")).join("\n") }
+
+test "a night is won only when every job has a time and nothing clashes" {
+  var game = Game(2)
+  expect game.say("A 4:55").ends_with("No clashes so far. Still to place: B1 B2 B3")
+  clashing = game.say("B 5:05")
+  expect clashing.contains("! No bowl: from 5:05 to 5:10") and not clashing.contains(victory)
+  expect game.say("B +5").contains(victory)
+}
+
+test "a working schedule wins, though it isn't the game's own" {
+  var game = Game(4)
+  expect game.say("B1 4:00 A1 4:10 B2 4:35 C1 4:36 A2 4:50 D1 4:51 D2 5:06 C2 5:16")
+    .contains("No clashes")
+  expect game.say("B3 5:07 D3 5:16 A3 5:35").contains("Two heats")
+  expect game.say("D1 4:50 D2 5:05 D3 5:15 C1 4:35 C2 5:15 C3 5:35 B4 5:44").contains(victory)
+  expect game.board.plan != game.board.puzzle.answer
+}
+
+test "typing in the answer wins" {
+  var game = Game(each(1..11))
+  moves = game.say("answer").lines().filter(line => line.starts_with("  ") and line[2] != ' ')
+  expect game.board.plan.all(start => start is none)
+  expect game.say(moves.join(" ")).contains(victory)
+}
+
+test "a line with a mistake changes nothing" {
+  var game = Game(1)
+  _ = game.say(each("A1 5:10 A9 5:00", "A1 5:10 A2 +5"))
+  expect game == Game(1)
+}
+
+test "undo takes back a line at a time, and a change of night" {
+  var game = Game(1)
+  for line in ["A1 5:10 A2 5:25", "A2 5:25", "clear", "next"] { _ = game.say(line) }
+  expect game.say("undo").starts_with("Night 1: Just the scones")
+  expect game.say("undo").ends_with("Still to place: A3")
+  expect game.say("undo").ends_with("Still to place: A1 A2 A3")
+  expect game.say("undo") == "There's nothing to undo."
+}
+
+test "nothing follows the last night" {
+  var game = Game(Int.max_value())
+  expect game.say("next") == "That was the last night."
+}
+
+type Target = a | a1 | a2 | a3 | b | b1 | b2 | b3 | c3 | z
+
+type Line =
+  | place(Target, clock.Minute)
+  | shift(Target, i8)
+  | clear(Target)
+  | word(commands.Word)
+  | noise(Text)
+
+test "whatever is played, the reply fits in 80 columns" (lines: [Line; 8]) {
+  var game = Game(3)
+  for line in lines {
+    reply = game.reply(match line {
+      :place(target, minute) => "{target.name} {clock.format(minute)}"
+      :shift(target, minutes) => "{target.name} {if minutes < 0 { "" } else { "+" }}{minutes}"
+      :clear(target) => "clear {target.name}"
+      :word(word) => "{word.name}"
+      :noise(text) => text
+    }) else return
+
+    expect reply.all(row => row.char_count() <= 80)
+  }
+}

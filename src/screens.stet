@@ -1,0 +1,120 @@
+// What the game prints, as lines of at most 80 columns.
+import unicode/wrapping
+import ./cards
+import ./chart
+import ./clock { Minute, format }
+import ./explain
+import ./night { Night, bakers }
+import ./puzzles { Puzzle }
+import ./referee
+
+pub type Lines = List<Text>
+
+const width = 80
+
+pub const welcome = """
+  EVERYTHING WARM AT SIX
+  Give every job a start time, so that nothing spoils and it's all warm when the
+  shop opens. Type help for the rules and the commands.
+  """
+
+pub const help = """
+  The rules
+    Ana and Ben can each do one job at a time. Whoever's free takes the next.
+    A dough keeps its bowl from the start of its mixing until its next job.
+    The oven takes a tray on each shelf, and they must all want the same heat.
+    Each wait has limits. An order's last wait ends when the shop opens at 6:00.
+    A card's times in brackets go by that order alone, and ignore the others.
+  The commands
+    A1 4:30     start job A1 at 4:30. A line can have several: A1 430 B2 515
+    A 4:30      start order A at 4:30, with every wait as short as it can be
+    A1 +5       move a job later, or sooner with -5. A +5 moves the whole order
+    clear A1    take back the time of a job or an order. clear alone takes all
+    undo        take back your last line of moves, or a change of night
+    chart       draw the night. So does an empty line
+    show        draw the night, with all the cards
+    answer      give up, and see a working schedule
+    nights      list the nights. Choose with night 3, or next
+    quit        go home
+  """
+
+// Wraps a sentence or two. `lead` goes before the first line, and the rest line up with it.
+pub fn paragraph(text: Str, lead: Str = "") -> Lines {
+  rows = wrapping.at_spaces(text, F64(width - lead.size), word => F64(word.char_count()))
+  List.filled_by(
+    rows.size,
+    row => "{if row == 0 { lead } else { " ".repeat(lead.size) }}{rows[row]}",
+  )
+}
+
+// Puts a blank line between the parts.
+pub fn stack(parts: [Lines]) -> Lines { parts.filter(part => not part.is_empty()).join([""]) }
+
+pub fn cards_of(night: Night, plan: [Minute?], orders: [Size]) -> Lines {
+  orders.flat_map(order => cards.card(night, plan, order))
+}
+
+pub fn order_list(puzzle: Puzzle, plan: [Minute?]) -> Lines {
+  night = puzzle.night
+  kitchen = "{night.bowls.with_noun("bowl", "bowls")} and {night.shelves.with_noun("oven shelf", "oven shelves")}"
+  heading: Lines = [
+    "Night {puzzle.number}: {puzzle.title}",
+    "{explain.listing(bakers)} come in at {format(night.arrival)}. They have {kitchen}.",
+  ]
+
+  stack([heading, cards_of(night, plan, List.filled_by(night.dishes.size, order => order))])
+}
+
+fn victory(night: Night) -> Lines {
+  dishes = explain.listing(night.dishes.map(dish => dish.title.lower_ascii()))
+  [
+    "     (   )   (   )",
+    "      )  (    )  (        Six o'clock, and everything is warm!",
+    "    (_/_/_/_/_/_/_/_)",
+    "",
+  ] + paragraph("Ben puts out the {dishes}, and Ana opens the door. Type next for another night.")
+}
+
+// Says that the plan works, or else what's wrong with it and what it lacks.
+fn verdict(night: Night, plan: [Minute?]) -> Lines {
+  if referee.accepts(night, plan) { return victory(night) }
+
+  var lines = referee.clashes(night, plan)
+    .flat_map(clash => { paragraph(explain.clash(night, plan, clash), lead: "! ") })
+
+  var unplaced = List<Text>()
+  for job, start in plan {
+    if start is none { unplaced.push(night.jobs[job].label) }
+  }
+
+  if not unplaced.is_empty() {
+    prefix = if lines.is_empty() { "No clashes so far. " } else { "" }
+    lines += paragraph("{prefix}Still to place: {unplaced.join(" ")}")
+  }
+
+  lines
+}
+
+pub fn progress(night: Night, plan: [Minute?]) -> Lines {
+  stack([chart.draw(night, plan) + [chart.legend], verdict(night, plan)])
+}
+
+pub fn answer(puzzle: Puzzle) -> Lines {
+  night = puzzle.night
+  var lines: Lines = ["Here's one schedule that works. Yours is as you left it."]
+  for order in 0..night.dishes.size {
+    moves = night.jobs_of(order).map(job => {
+      "{night.jobs[job].label} {format(puzzle.answer[job] else panic("an answer is complete"))}"
+    })
+
+    lines.push("  {moves.join("  ")}")
+  }
+
+  stack([lines, chart.draw(night, puzzle.answer)])
+}
+
+pub fn nights() -> Lines {
+  titles = puzzles.first_week_titles()
+  List.filled_by(titles.size, index => "  night {index + 1}  {titles[index]}")
+    + ["From night {titles.size + 1} on, each number has its own list of four to six orders."]
+}
