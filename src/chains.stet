@@ -16,8 +16,12 @@ pub type End =
 
 pub data Chain { links: List<Link>, end: End }
 
-pub spec fn has_no_slack(night: Night, schedule: [Minute?], job: Size) -> Bool {
+spec fn has_no_slack(night: Night, schedule: [Minute?], job: Size) -> Bool {
   job < schedule.size and not rules.breaks_no_rule(night, delayed(schedule, job))
+}
+
+pub spec fn is_taut(night: Night, schedule: [Minute?], chain: Chain) -> Bool {
+  chain.links.size > 0 and every link in chain.links { has_no_slack(night, schedule, link.job) }
 }
 
 fn delayed(schedule: [Minute?], job: Size) -> Plan {
@@ -67,7 +71,7 @@ table awkwardness(clash: Clash) -> Int {
   :long_wait(_, _) or :before_arrival(_) => 2
 }
 
-fn link(night: Night, schedule: [Minute?], job: Size) -> Link {
+fn link_from(night: Night, schedule: [Minute?], job: Size) -> Link {
   claim result.job == job and has_no_slack(night, schedule, job)
 
   clashes = referee.clashes(night, delayed(schedule, job))
@@ -90,14 +94,13 @@ fn Link.pushes(self, night: Night, schedule: [Minute?]) -> Size? {
 
 // Follows a job that the plan leaves open, through a schedule that `tighten` returned.
 pub fn follow(night: Night, plan: [Minute?], schedule: [Minute?], first: Size) -> Chain {
-  claim not result.links.is_empty() and result.links[0].job == first
-  claim every each_link in result.links { has_no_slack(night, schedule, each_link.job) }
+  claim is_taut(night, schedule, result) and result.links[0].job == first
 
-  var links: List<Link> = [link(night, schedule, first)]
+  var links: List<Link> = [link_from(night, schedule, first)]
   loop {
     next = links[links.size - 1].pushes(night, schedule) else return Chain { links, end: :opening }
     if plan[next] is not none { return Chain { links, end: :placed(next) } }
     if links.any(earlier => earlier.job == next) { return Chain { links, end: :circle(next) } }
-    links.push(link(night, schedule, next))
+    links.push(link_from(night, schedule, next))
   }
 }

@@ -1,7 +1,7 @@
 import ./puzzles { Puzzle }
 import ./samples { at, plan_of }
 
-fn Chain.jobs(self) -> List<Size> { @links.map(each_link => each_link.job) }
+fn Chain.jobs(self) -> List<Size> { @links.map(link => link.job) }
 
 test "only the jobs that the plan leaves open are delayed" {
   night = Night([:scones], at("4:00"), bowls: 1, shelves: 1)
