@@ -12,7 +12,7 @@ pub data Move { jobs: List<Size>, change: Change }
 pub type Command = moves(List<Move>) | go_to(puzzles.Number) | simple(Word)
 
 // The commands that are just one word.
-pub type Word = show | chart | undo | answer | nights | next | help | quit
+pub type Word = show | chart | undo | hint | answer | nights | next | help | quit
 
 pub data Refusal { reason: Text }
 

@@ -1,5 +1,7 @@
-// Puts clashes into words.
+// Puts clashes and hints into words.
+import ./chains { Link }
 import ./clock { Minute, format }
+import ./hints { DeadEnd }
 import ./night { Night }
 import ./referee { Clash, Shortage }
 
@@ -22,9 +24,7 @@ pub fn job_name(night: Night, job: Size) -> Text {
   "{night.jobs[job].label} ({night.jobs[job].step.verb} {dish(night, job)})"
 }
 
-fn start_of(plan: [Minute?], job: Size) -> Minute {
-  plan[job] else panic("a job that clashes has a time")
-}
+fn start_of(plan: [Minute?], job: Size) -> Minute { plan[job] else panic("the job has no time") }
 
 fn short_wait(night: Night, plan: [Minute?], job: Size) -> Text {
   step = night.jobs[job].step
@@ -79,4 +79,36 @@ pub fn clash(night: Night, plan: [Minute?], found: Clash) -> Text {
       overlap(night, shortage, jobs, "from {format(span.from)} to {format(span.until)}")
     }
   }
+}
+
+// Says why a job in a chain can't start any later.
+pub fn link(night: Night, held: Link) -> Text {
+  step = night.jobs[held.job].step
+  work = "takes {step.minutes} min"
+  match held.clash {
+    :short_wait(_, _) if step.wait.least == 0 => "{work}, and ends just in time for"
+    :short_wait(_, _) => "{work}, then needs {step.wait.least} min to {step.wait.verb}"
+    :long_wait(job, _) => {
+      wait = night.jobs[job].step.wait
+      "can't wait, having had its full {wait.most} min to {wait.verb} since"
+    }
+    :overlap(:too_few(:bowl), _, _) => "empties its bowl just in time for"
+    :overlap(:too_few(resource), _, _) => "{work}, and frees a {resource.name} just in time for"
+    :overlap(:two_heats, _, _) => "{work}, and comes out just in time to change the heat for"
+    :before_arrival(_) => panic("a delay can't make a job too early")
+  }
+}
+
+pub fn dead_end(night: Night, plan: [Minute?], found: DeadEnd) -> Text {
+  timed = ([found.job] + found.rivals).map(
+    job => "{night.jobs[job].label} at {format(start_of(plan, job))}"
+  )
+  var text = "Dead end: no working schedule has {timed[0]}"
+  if timed.size > 1 { text += " along with {listing(timed[1..])}" }
+  text += "."
+  if not found.others.is_empty() {
+    text += " What follows also moves {labels(night, found.others)}."
+  }
+
+  text
 }

@@ -32,3 +32,13 @@ test "overlaps" {
     Two heats: from 5:30 to 5:40, A3 needs 220 and B3 needs 180.
     """
 }
+
+test "a dead end" {
+  night = Night([:scones, :scones], at("4:00"), bowls: 1, shelves: 1)
+  expect dead_end(night, plan_of("4:40 5:00 - - 4:00 5:20"), DeadEnd {
+    job: 5,
+    rivals: [0, 1],
+    others: [4],
+  })
+    == "Dead end: no working schedule has B3 at 5:20 along with A1 at 4:40 and A2 at 5:00. What follows also moves B2."
+}

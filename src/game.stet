@@ -68,6 +68,7 @@ fn Game.obey(edit self, command: Command) -> Lines? {
     :simple(:show) => stack([@board.order_list(), @board.progress()])
     :simple(:chart) => @board.progress()
     :simple(:undo) => @undo()
+    :simple(:hint) => screens.hint(@board.puzzle.night, @board.plan)
     :simple(:answer) => screens.answer(@board.puzzle)
     :simple(:nights) => screens.nights()
     :simple(:next) => {

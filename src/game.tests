@@ -69,3 +69,38 @@ test "whatever is played, the reply fits in 80 columns" (lines: [Line; 8]) {
     expect reply.all(row => row.char_count() <= 80)
   }
 }
+
+test "a hint shows a chain with no slack" {
+  var game = Game(2)
+  expect game.say("hint") == """
+    Nothing's placed yet. One way to finish has this chain, with no slack left:
+
+      4:55  A1 (mix the muffins)
+       |      takes 15 min, and ends just in time for
+      5:10  A2 (spoon the muffins)
+       |      takes 10 min, and ends just in time for
+      5:20  A3 (bake the muffins)
+       |      takes 20 min, and comes out just in time to change the heat for
+      5:40  B3 (bake the scones)
+       |      takes 15 min, then needs 5 min to cool
+      6:00  opening time
+
+    Try A1 4:55
+    """
+  _ = game.say("A3 5:20 B 5:10")
+  expect game.say("hint").starts_with("All your times can stay.")
+  expect game.say("hint").contains("  5:20  A3 (bake the muffins), where you put it\n")
+  _ = game.say("B3 5:25")
+  expect game.say("hint").starts_with("Dead end: no working schedule has B3 at 5:25. One way")
+}
+
+test "typing what each hint says to try wins" {
+  var game = Game(each(1..9))
+  for _ in game.board.puzzle.answer {
+    advice = game.say("hint").lines().last() else panic("the hint is empty")
+    _ = game.say(advice.trim_prefix("Try "))
+  }
+
+  expect game.say("chart").contains(victory)
+  expect game.say("hint") == "Your schedule works. Type next for another night."
+}

@@ -4,6 +4,7 @@ import ./cards
 import ./chart
 import ./clock { Minute, format }
 import ./explain
+import ./hints { Hint }
 import ./night { Night, bakers }
 import ./puzzles { Puzzle }
 import ./referee
@@ -33,6 +34,7 @@ pub const help = """
     undo        take back your last line of moves, or a change of night
     chart       draw the night. So does an empty line
     show        draw the night, with all the cards
+    hint        see a chain of jobs with no slack, or why you're stuck
     answer      give up, and see a working schedule
     nights      list the nights. Choose with night 3, or next
     quit        go home
@@ -99,14 +101,48 @@ pub fn progress(night: Night, plan: [Minute?]) -> Lines {
   stack([chart.draw(night, plan) + [chart.legend], verdict(night, plan)])
 }
 
+fn time_in(schedule: [Minute?], job: Size) -> Text {
+  format(schedule[job] else panic("a working schedule is complete"))
+}
+
+fn chain_lines(night: Night, given: Hint) -> Lines {
+  var lines = Lines()
+  for link in given.chain.links {
+    lines.push("  {time_in(given.schedule, link.job)}  {explain.job_name(night, link.job)}")
+    lines.push("   |      {explain.link(night, link)}")
+  }
+
+  lines.push(match given.chain.end {
+    :opening => "  6:00  opening time"
+    :placed(job) =>
+      "  {time_in(given.schedule, job)}  {explain.job_name(night, job)}, where you put it"
+    :circle(job) => "  {time_in(given.schedule, job)}  {night.jobs[job].label} again, so none of these can slip alone"
+  })
+
+  lines
+}
+
+pub fn hint(night: Night, plan: [Minute?]) -> Lines {
+  given = hints.hint(night, plan) else return ["Your schedule works. Type next for another night."]
+  outlook = match given.dead_end {
+    some(dead_end) => explain.dead_end(night, plan, dead_end)
+    none if plan.all(start => start is none) => "Nothing's placed yet."
+    none => "All your times can stay."
+  }
+
+  first = given.chain.links[0].job
+  stack([
+    paragraph("{outlook} One way to finish has this chain, with no slack left:"),
+    chain_lines(night, given),
+    ["Try {night.jobs[first].label} {time_in(given.schedule, first)}"],
+  ])
+}
+
 pub fn answer(puzzle: Puzzle) -> Lines {
   night = puzzle.night
   var lines: Lines = ["Here's one schedule that works. Yours is as you left it."]
   for order in 0..night.dishes.size {
-    moves = night.jobs_of(order).map(job => {
-      "{night.jobs[job].label} {format(puzzle.answer[job] else panic("an answer is complete"))}"
-    })
-
+    moves = night.jobs_of(order).map(job => "{night.jobs[job].label} {time_in(puzzle.answer, job)}")
     lines.push("  {moves.join("  ")}")
   }
 
