@@ -79,13 +79,18 @@ fn link_from(night: Night, schedule: [Minute?], job: Size) -> Link {
   Link { job, clash }
 }
 
-// The job that would have to move too, or none if it's the opening that's in the way.
+// The job that would have to move too, or none if it's the opening that's in the way. Of several,
+// it's the one whose own link would read best.
 fn Link.pushes(self, night: Night, schedule: [Minute?]) -> Size? {
   match @clash {
     :short_wait(job, _) => if night.is_last(job) { none } else { job + 1 }
     :long_wait(job, _) => job
     :overlap(_, jobs, span) => {
-      jobs.first_where(job => job != @job and schedule[job] is some(start) and start == span.from)
+      jobs
+          .filter(job => job != @job and schedule[job] is some(start) and start == span.from)
+          .min_by(
+            job => referee.clashes(night, delayed(schedule, job)).map(awkwardness).min() else 0
+          )
         else panic("a new overlap begins when some job starts")
     }
     :before_arrival(_) => panic("a delay can't make a job too early")

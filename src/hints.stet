@@ -13,8 +13,10 @@ pub data DeadEnd {
   others: List<Size>,  // the hint's schedule does without these jobs' times too
 }
 
-// The chain is part of the schedule, and starts with the job to place or move.
+// The chain is part of the schedule, and includes the job to place or move.
 pub data Hint { schedule: Plan, chain: Chain, dead_end: DeadEnd? }
+
+pub fn Hint.job_to_try(self) -> Size { @dead_end?.job else @chain.links[0].job }
 
 fn can_finish(night: Night, plan: [Minute?]) -> Bool { solver.finish(night, plan) is not none }
 
@@ -59,13 +61,21 @@ fn diagnose(night: Night, plan: [Minute?], kept: [Minute?]) -> DeadEnd {
   DeadEnd { job: culprit, rivals, others: dropped[1..] }
 }
 
-fn longest_chain(night: Night, plan: [Minute?], schedule: [Minute?]) -> Chain {
+// A long chain tells the player most, unless it's a circle or keeps running back in time.
+fn merit(chain: Chain) -> (Bool, Int) {
+  reversals = chain.links.count(link => link.clash is :long_wait(_, _))
+  (chain.end is not :circle(_), chain.links.size - 3 * reversals)
+}
+
+// What leads up to a job shows why it isn't sooner, so a chain can start before the one it's about.
+fn best_chain(night: Night, plan: [Minute?], schedule: [Minute?], about: Size?) -> Chain {
   claim chains.is_taut(night, schedule, result)
 
-  open = jobs_where(night, job => plan[job] is none)
-  first = open.max_by(job => chains.follow(night, plan, schedule, job).links.size)
+  jobs_where(night, job => plan[job] is none)
+      .map(job => chains.follow(night, plan, schedule, job))
+      .filter(chain => about is none or chain.links.any(link => link.job == about))
+      .max_by(merit)
     else panic("a plan that can be finished, but doesn't work yet, has an open job")
-  chains.follow(night, plan, schedule, first)
 }
 
 // The night has to have a working schedule.
@@ -84,12 +94,12 @@ pub fn hint(night: Night, plan: [Minute?]) -> Hint? {
 
   if solver.finish(night, plan) is some(found) {
     schedule = chains.tighten(night, plan, found)
-    return Hint { chain: longest_chain(night, plan, schedule), schedule, dead_end: none }
+    return Hint { chain: best_chain(night, plan, schedule, about: none), schedule, dead_end: none }
   }
 
   kept = salvage(night, plan)
   dead_end = diagnose(night, plan, kept)
   found = solver.finish(night, kept) else panic("the night has no working schedule")
   schedule = chains.tighten(night, kept, found)
-  Hint { chain: chains.follow(night, kept, schedule, dead_end.job), schedule, dead_end }
+  Hint { chain: best_chain(night, kept, schedule, about: dead_end.job), schedule, dead_end }
 }

@@ -24,6 +24,17 @@ test "several bad times are all named" {
     == DeadEnd { job: 0, rivals: [], others: [3, 5] }
 }
 
+test "a job that's too early gets the chain that leads up to it" {
+  given = hint(Puzzle(2).night, plan_of("- - - - - 5:25")) else panic("there's no hint")
+  expect given.job_to_try() == 5
+  expect given.chain.links.map(link => link.job) == [0, 1, 2, 5]
+}
+
+test "a night's first hint runs to the opening" {
+  night = Puzzle(each(1..8)).night
+  expect hint(night, night.blank_plan())?.chain.end == :opening
+}
+
 // Gives some jobs a time that's at or near the answer's.
 fn muddle(puzzle: Puzzle, edit rng: random.Rng) -> Plan {
   share = rng.float()
@@ -48,7 +59,8 @@ test "following hints wins from any muddle" {
     var plan = muddle(puzzle, edit rng), moves = 0
     while hint(puzzle.night, plan) is some(given) {
       if given.dead_end is some(dead_end) { expect_fair_blame(puzzle.night, plan, dead_end) }
-      job = given.chain.links[0].job
+      job = given.job_to_try()
+      expect given.chain.links.any(link => link.job == job)
       plan[job] = given.schedule[job]
 
       // Each job moves once, but the move that ends a dead end may be some job's second.

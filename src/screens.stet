@@ -130,11 +130,11 @@ pub fn hint(night: Night, plan: [Minute?]) -> Lines {
     none => "All your times can stay."
   }
 
-  first = given.chain.links[0].job
+  job = given.job_to_try()
   stack([
     paragraph("{outlook} One way to finish has this chain, with no slack left:"),
     chain_lines(night, given),
-    ["Try {night.jobs[first].label} {time_in(given.schedule, first)}"],
+    ["Try {night.jobs[job].label} {time_in(given.schedule, job)}"],
   ])
 }
 
