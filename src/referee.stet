@@ -164,6 +164,7 @@ pub fn accepts(night: Night, plan: [Minute?]) -> Bool {
 
   // Any working schedule is accepted, and no other is.
   claim result == rules.works(night, plan)
+  claim never panics
 
   plan.all(start => start is not none) and clashes(night, plan).is_empty()
 }
