@@ -17,3 +17,12 @@
 
 ## Other rules
 - A job that ends at 4:10 and one that starts at 4:10 don't overlap.
+- A start time can be any minute from 0:00 to 6:00. The chart rounds it down to a column.
+- The bakers come in at the last five-minute mark that leaves a working schedule, and never before
+  3:20, so that the chart fits in 80 columns. Starting a job before they come is a clash.
+- Until a dough's next job has a time, its bowl counts as taken for the shortest wait.
+- A move that clashes is made and explained. A line with a mistake in it changes nothing.
+- A card's times in brackets go only by that order's recipe and its other times.
+- A hint's chain belongs to one way of finishing, and other ways may have slack there.
+- A night's number always gives the same order list. Any night can be played at any time.
+- Choosing a night starts it afresh, and `undo` goes back. Nothing is saved between runs.
