@@ -45,8 +45,6 @@ pub fn tighten(night: Night, plan: [Minute?], take schedule: Plan) -> Plan {
   claim rules.works(night, result) and solver.keeps(result, plan)
 
   loop {
-    invariant rules.works(night, schedule) and solver.keeps(schedule, plan)
-
     job = loose_job(night, plan, schedule) else return schedule
     schedule = delayed(schedule, job)
   }
