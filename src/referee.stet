@@ -72,7 +72,7 @@ fn holders(night: Night, plan: [Minute?], resource: Resource, minute: Int) -> Li
 }
 
 // Records a minute's overlap, as part of the minute before's if that had the same jobs.
-fn add_overlap(edit found: List<Clash>, shortage: Shortage, jobs: [Size], minute: Minute) {
+fn add_overlap(edit found: List<Clash>, shortage: Shortage, jobs: [Size], minute: Size) {
   claim not found.is_empty()
 
   for edit clash in found {
@@ -92,7 +92,7 @@ fn add_crowding(
   night: Night,
   plan: [Minute?],
   resource: Resource,
-  minute: Minute,
+  minute: Size,
 ) {
   require plan.size == night.jobs.size
   claim found.is_empty()
@@ -108,7 +108,7 @@ fn add_crowding(
   }
 }
 
-fn add_mixed_heats(edit found: List<Clash>, night: Night, plan: [Minute?], minute: Minute) {
+fn add_mixed_heats(edit found: List<Clash>, night: Night, plan: [Minute?], minute: Size) {
   require plan.size == night.jobs.size
   claim found.is_empty() == ((old found).is_empty() and rules.has_one_heat(night, plan, minute))
 
@@ -118,7 +118,7 @@ fn add_mixed_heats(edit found: List<Clash>, night: Night, plan: [Minute?], minut
   }
 }
 
-fn add_overlaps(edit found: List<Clash>, night: Night, plan: [Minute?], minute: Minute) {
+fn add_overlaps(edit found: List<Clash>, night: Night, plan: [Minute?], minute: Size) {
   require plan.size == night.jobs.size
   claim found.is_empty() == ((old found).is_empty() and rules.kitchen_copes(night, plan, minute))
 
@@ -148,6 +148,22 @@ pub fn at_odds(night: Night, trays: [Size]) -> [Size; 2] {
   [trays[0], other else panic("the trays all need the same heat")]
 }
 
+// A time by which nothing is held any more. A badly placed job makes it later than the opening.
+fn all_clear(night: Night, plan: [Minute?]) -> Size {
+  require plan.size == night.jobs.size
+  claim every minute: Int {
+    if minute < 0 or minute >= result { rules.kitchen_copes(night, plan, minute) }
+  }
+
+  var latest: Size = opening
+  for job, start in plan {
+    step = night.jobs[job].step
+    if start is some(from) { latest = max(latest, from + step.minutes + step.wait.least) }
+  }
+
+  latest
+}
+
 // Lists the mistimed jobs, and then the overlaps in the order that they begin.
 pub fn clashes(night: Night, plan: [Minute?]) -> List<Clash> {
   require plan.size == night.jobs.size
@@ -155,7 +171,17 @@ pub fn clashes(night: Night, plan: [Minute?]) -> List<Clash> {
 
   var found = List<Clash>()
   for job in 0..plan.size { add_mistimings(edit found, night, plan, job) }
-  for minute in 0..opening { add_overlaps(edit found, night, plan, minute) }
+
+  spec is_punctual = found.is_empty()
+  prove is_punctual == every job in 0..plan.size { rules.is_on_time(night, plan, job) }
+  end = all_clear(night, plan)
+  for minute in 0..end {
+    invariant found.is_empty()
+      == (is_punctual and every past in 0..minute { rules.kitchen_copes(night, plan, past) })
+
+    add_overlaps(edit found, night, plan, minute)
+  }
+
   found
 }
 

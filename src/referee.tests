@@ -56,3 +56,10 @@ test "trays at different heats can follow each other, but not share" {
   expect clashes(night, plan_of("- - 5:10 - - 5:25"))
     == [:overlap(:two_heats, [2, 5], span("5:25", "5:30"))]
 }
+
+test "an overlap is found, and timed in full, even after six" {
+  expect clashes(scones(3), plan_of("- 6:00 - - 6:00 - - 5:50 -"))
+    == [:overlap(:too_few(:baker), [1, 4, 7], Span { from: 360, until: 365 })]
+  expect clashes(scones(2, bowls: 1), plan_of("5:55 - - 5:55 - -"))
+    == [:overlap(:too_few(:bowl), [0, 3], Span { from: 355, until: 370 })]
+}

@@ -76,15 +76,14 @@ pub spec fn kitchen_copes(night: Night, plan: [Minute?], minute: Int) -> Bool {
 pub spec fn breaks_no_rule(night: Night, plan: [Minute?]) -> Bool {
   plan.size == night.jobs.size
     and every job in 0..plan.size { is_on_time(night, plan, job) }
-    and every minute in 0..six { kitchen_copes(night, plan, minute) }
+    and every minute: Int { kitchen_copes(night, plan, minute) }
 }
 
 pub spec fn works(night: Night, plan: [Minute?]) -> Bool {
   breaks_no_rule(night, plan) and every start in plan { start is not none }
 }
 
-// The rules above only look at the minutes before six. This is the harm that they must rule out:
-// whenever a job of a working schedule runs, the bakers are in and the shop is still shut.
+// Whenever a job of a working schedule runs, the bakers are in and the shop is still shut.
 pub proof fn nothing_is_late(night: Night, plan: [Minute?], job: Size) {
   require works(night, plan), job < plan.size
   claim plan[job] is some(start)
