@@ -1,6 +1,6 @@
 // Finds everything that's wrong with a plan, whether or not it's complete.
 import ./clock { Minute, opening }
-import ./night { Night, bakers }
+import ./night { Night, Plan, bakers }
 import ./rules
 
 pub type Resource = baker | bowl | shelf
@@ -41,7 +41,13 @@ pub fn holding(night: Night, plan: [Minute?], job: Size, resource: Resource) -> 
   }
 }
 
-spec fn needs(night: Night, plan: [Minute?], job: Int, resource: Resource, minute: Int) -> Bool {
+pub spec fn needs(
+  night: Night,
+  plan: [Minute?],
+  job: Int,
+  resource: Resource,
+  minute: Int,
+) -> Bool {
   match resource {
     :baker => rules.needs_baker(night, plan, job, minute)
     :bowl => rules.is_in_bowl(night, plan, job, minute)
@@ -49,17 +55,75 @@ spec fn needs(night: Night, plan: [Minute?], job: Int, resource: Resource, minut
   }
 }
 
+// `jobs` lists each job that needs the resource in that minute, once, and no others.
+pub spec fn are_holders(
+  night: Night,
+  plan: [Minute?],
+  jobs: [Size],
+  resource: Resource,
+  minute: Int,
+) -> Bool {
+  jobs.all_distinct(job => job)
+    and every job in jobs {
+      job < plan.size and needs(night, plan, job, resource, minute)
+    }
+    and every job in 0..plan.size {
+      if needs(night, plan, job, resource, minute) { jobs.has(job) }
+    }
+}
+
+pub spec fn has_enough(night: Night, plan: [Minute?], resource: Resource, minute: Int) -> Bool {
+  match resource {
+    :baker => rules.has_enough_bakers(night, plan, minute)
+    :bowl => rules.has_enough_bowls(night, plan, minute)
+    :shelf => rules.has_enough_shelves(night, plan, minute)
+  }
+}
+
+pub spec fn is_overlap(
+  night: Night,
+  plan: [Minute?],
+  shortage: Shortage,
+  jobs: [Size],
+  minute: Int,
+) -> Bool {
+  match shortage {
+    :too_few(resource) => are_holders(night, plan, jobs, resource, minute)
+      and not has_enough(night, plan, resource, minute)
+    :two_heats =>
+      are_holders(night, plan, jobs, :shelf, minute) and not rules.has_one_heat(night, plan, minute)
+  }
+}
+
+spec fn has_waited(night: Night, plan: [Minute?], job: Size, waited: Int) -> Bool {
+  job < plan.size
+    and plan[job] is some(start)
+    and rules.wait_ends(night, plan, job) is some(over)
+    and start + night.jobs[job].step.minutes + waited == over
+}
+
+// All that a clash says is so: the rule that's broken, by which jobs, and in which minutes.
+pub spec fn is_real(night: Night, plan: [Minute?], clash: Clash) -> Bool {
+  match clash {
+    :before_arrival(job) => job < plan.size and plan[job] is some(start) and start < night.arrival
+    :short_wait(job, waited) =>
+      has_waited(night, plan, job, waited) and waited < night.jobs[job].step.wait.least
+    :long_wait(job, waited) =>
+      has_waited(night, plan, job, waited) and waited > night.jobs[job].step.wait.most
+    :overlap(shortage, jobs, span) => span.from < span.until
+      and every minute in span.from..span.until { is_overlap(night, plan, shortage, jobs, minute) }
+  }
+}
+
+spec fn are_real(night: Night, plan: [Minute?], found: [Clash]) -> Bool {
+  plan.size == night.jobs.size and every clash in found { is_real(night, plan, clash) }
+}
+
 fn holders(night: Night, plan: [Minute?], resource: Resource, minute: Int) -> List<Size> {
   require plan.size == night.jobs.size
   claim result.size
     == range_list(0, plan.size).count(job => needs(night, plan, job, resource, minute))
-  claim every job in result {
-    job < plan.size and needs(night, plan, job, resource, minute)
-  }
-
-  claim every job in 0..plan.size {
-    if needs(night, plan, job, resource, minute) { result.has(job) }
-  }
+  claim are_holders(night, plan, result, resource, minute)
 
   var found = List<Size>()
   for job in 0..plan.size {
@@ -74,6 +138,13 @@ fn holders(night: Night, plan: [Minute?], resource: Resource, minute: Int) -> Li
 // Records a minute's overlap, as part of the minute before's if that had the same jobs.
 fn add_overlap(edit found: List<Clash>, shortage: Shortage, jobs: [Size], minute: Size) {
   claim not found.is_empty()
+  claim every night: Night {
+    every plan: Plan {
+      if are_real(night, plan, old found) and is_overlap(night, plan, shortage, jobs, minute) {
+        are_real(night, plan, found)
+      }
+    }
+  }
 
   for edit clash in found {
     if edit clash is :overlap(kind, others, span) {
@@ -95,12 +166,8 @@ fn add_crowding(
   minute: Size,
 ) {
   require plan.size == night.jobs.size
-  claim found.is_empty()
-    == ((old found).is_empty() and match resource {
-      :baker => rules.has_enough_bakers(night, plan, minute)
-      :bowl => rules.has_enough_bowls(night, plan, minute)
-      :shelf => rules.has_enough_shelves(night, plan, minute)
-    })
+  claim found.is_empty() == ((old found).is_empty() and has_enough(night, plan, resource, minute))
+  claim if are_real(night, plan, old found) { are_real(night, plan, found) }
 
   jobs = holders(night, plan, resource, minute)
   if jobs.size > resource.supply(night) {
@@ -111,6 +178,7 @@ fn add_crowding(
 fn add_mixed_heats(edit found: List<Clash>, night: Night, plan: [Minute?], minute: Size) {
   require plan.size == night.jobs.size
   claim found.is_empty() == ((old found).is_empty() and rules.has_one_heat(night, plan, minute))
+  claim if are_real(night, plan, old found) { are_real(night, plan, found) }
 
   trays = holders(night, plan, :shelf, minute)
   if trays.any(tray => night.jobs[tray].step.need != night.jobs[trays[0]].step.need) {
@@ -121,6 +189,7 @@ fn add_mixed_heats(edit found: List<Clash>, night: Night, plan: [Minute?], minut
 fn add_overlaps(edit found: List<Clash>, night: Night, plan: [Minute?], minute: Size) {
   require plan.size == night.jobs.size
   claim found.is_empty() == ((old found).is_empty() and rules.kitchen_copes(night, plan, minute))
+  claim if are_real(night, plan, old found) { are_real(night, plan, found) }
 
   add_crowding(edit found, night, plan, :baker, minute)
   add_crowding(edit found, night, plan, :bowl, minute)
@@ -131,6 +200,7 @@ fn add_overlaps(edit found: List<Clash>, night: Night, plan: [Minute?], minute: 
 fn add_mistimings(edit found: List<Clash>, night: Night, plan: [Minute?], job: Size) {
   require job < plan.size == night.jobs.size
   claim found.is_empty() == ((old found).is_empty() and rules.is_on_time(night, plan, job))
+  claim if are_real(night, plan, old found) { are_real(night, plan, found) }
 
   start = plan[job] else return
   if start < night.arrival { found.push(:before_arrival(job)) }
@@ -168,6 +238,7 @@ fn all_clear(night: Night, plan: [Minute?]) -> Size {
 pub fn clashes(night: Night, plan: [Minute?]) -> List<Clash> {
   require plan.size == night.jobs.size
   claim result.is_empty() == rules.breaks_no_rule(night, plan)
+  claim every clash in result { is_real(night, plan, clash) }
 
   var found = List<Clash>()
   for job in 0..plan.size { add_mistimings(edit found, night, plan, job) }
