@@ -17,6 +17,12 @@ pub type Clash =
   | overlap(shortage: Shortage, jobs: List<Size>, span: Span)
 
 pub fn Resource.supply(self, night: Night) -> Size {
+  claim result == match self {
+    :baker => rules.two_bakers
+    :bowl => night.bowls
+    :shelf => night.shelves
+  }
+
   match self {
     :baker => bakers.size
     :bowl => night.bowls

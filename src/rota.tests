@@ -1,3 +1,5 @@
+import random
+import ./model
 import ./puzzles { Puzzle }
 import ./samples { at, plan_of }
 
@@ -10,8 +12,10 @@ test "a job goes to the first baker who's free, or to one who isn't there" {
 test "in a working schedule, every job gets what it needs from what the kitchen has" {
   puzzle = Puzzle(each(1..21))
   night = puzzle.night
+  var rng = random.new(puzzle.number)
+  schedule = if each(false, true) { model.odd_schedule(puzzle, edit rng) } else { puzzle.answer }
   for resource in Resource.all {
-    booked = bookings(night, puzzle.answer, resource)
+    booked = bookings(night, schedule, resource)
     expect booked.all(booking => booking.unit < resource.supply(night))
     for index, job in night.jobs {
       is_needed = match resource {
@@ -23,4 +27,12 @@ test "in a working schedule, every job gets what it needs from what the kitchen 
       expect booked.count(booking => booking.job == index) == if is_needed { 1 } else { 0 }
     }
   }
+}
+
+test "a baker can take a job in the minute that another ends, but not the minute before" {
+  night = Night([:scones, :scones], at("4:30"), bowls: 2, shelves: 2)
+  expect bookings(night, plan_of("5:01 - - 5:11 - -"), :baker).map(booking => booking.unit)
+    == [0, 0]
+  expect bookings(night, plan_of("5:01 - - 5:10 - -"), :baker).map(booking => booking.unit)
+    == [0, 1]
 }

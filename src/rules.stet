@@ -3,8 +3,8 @@
 import ./night { Night }
 import ./clock { Minute }
 
-const six = 360
-const two_bakers = 2
+pub const six = 360
+pub const two_bakers = 2
 
 // When the wait after a job is over, if that's known yet.
 pub spec fn wait_ends(night: Night, plan: [Minute?], job: Int) -> Int? {
