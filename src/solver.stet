@@ -4,10 +4,26 @@
 // a clash has to make way for another, so it tries each way of ordering two of them, and goes on
 // from there. It never guesses a time, so odd minutes cost it nothing.
 import ./clock { Minute, opening }
-import ./gaps { Gap, Gaps }
+import ./gaps { Gap, Gaps, time_of }
 import ./night { Night, Plan }
 import ./referee { Clash, Resource }
 import ./rules
+
+part proofs/solver
+
+pub spec fn keeps(schedule: [Minute?], plan: [Minute?]) -> Bool {
+  schedule.size == plan.size
+    and every job in 0..plan.size { plan[job] is none or schedule[job] == plan[job] }
+}
+
+pub spec fn finishes(night: Night, plan: [Minute?], schedule: [Minute?]) -> Bool {
+  rules.works(night, schedule) and keeps(schedule, plan)
+}
+
+// No working schedule keeps the plan's times.
+pub spec fn is_dead_end(night: Night, plan: [Minute?]) -> Bool {
+  every schedule: Plan { not finishes(night, plan, schedule) }
+}
 
 // The events are the jobs' starts, and then this one, which clock times are measured from.
 fn midnight(night: Night) -> Size { night.jobs.size }
@@ -17,21 +33,42 @@ fn wait_end(night: Night, job: Size) -> (Size, Int) {
   if night.is_last(job) { (midnight(night), opening) } else { (job + 1, 0) }
 }
 
+// What one job's recipe and its time in the plan demand.
+fn job_gaps(night: Night, plan: [Minute?], job: Size) -> List<Gap> {
+  claim every schedule: Plan {
+    if finishes(night, plan, schedule) {
+      every gap in result { gap.holds(schedule) }
+    }
+  }
+
+  step = night.jobs[job].step
+  (next, offset) = wait_end(night, job)
+  [
+    Gap { earlier: midnight(night), later: job, minutes: night.arrival },
+    Gap { earlier: job, later: next, minutes: step.minutes + step.wait.least - offset },
+    Gap { earlier: next, later: job, minutes: offset - step.minutes - step.wait.most },
+    Gap { earlier: midnight(night), later: job, minutes: plan[job] else 0 },
+    Gap { earlier: job, later: midnight(night), minutes: -(plan[job] else opening) },
+  ]
+}
+
 // What the recipes and the plan's times demand, or none if they contradict each other.
 fn recipe_gaps(night: Night, plan: [Minute?]) -> Gaps? {
-  var gaps = Gaps(night.jobs.size + 1)
-  for job, start in plan {
-    step = night.jobs[job].step
-    (next, offset) = wait_end(night, job)
-    needed = [
-      Gap { earlier: midnight(night), later: job, minutes: night.arrival },
-      Gap { earlier: job, later: next, minutes: step.minutes + step.wait.least - offset },
-      Gap { earlier: next, later: job, minutes: offset - step.minutes - step.wait.most },
-      Gap { earlier: midnight(night), later: job, minutes: start else 0 },
-      Gap { earlier: job, later: midnight(night), minutes: -(start else opening) },
-    ]
+  claim every schedule: Plan {
+    if finishes(night, plan, schedule) { result is some(gaps) and gaps.allows(schedule) }
+  }
 
-    for gap in needed {
+  var gaps = Gaps(night.jobs.size + 1)
+  for job in 0..plan.size {
+    invariant every schedule: Plan {
+      if finishes(night, plan, schedule) { gaps.allows(schedule) }
+    }
+
+    for gap in job_gaps(night, plan, job) {
+      invariant every schedule: Plan {
+        if finishes(night, plan, schedule) { gaps.allows(schedule) }
+      }
+
       if not gaps.add(gap) { return none }
     }
   }
@@ -41,9 +78,20 @@ fn recipe_gaps(night: Night, plan: [Minute?]) -> Gaps? {
 
 // The earliest and latest that a job could start, going only by the rest of its own order.
 pub fn window(night: Night, plan: [Minute?], job: Size) -> (Minute, Minute)? {
+  // It never steers the player away from a time that would have worked.
+  claim every schedule: Plan {
+    if finishes(night, plan, schedule) {
+      result is some((earliest, latest)) and earliest <= time_of(schedule, job) <= latest
+    }
+  }
+
   var own = night.blank_plan()
   for other in night.jobs_of(night.jobs[job].order) {
     if other != job { own[other] = plan[other] }
+  }
+
+  prove every schedule: Plan {
+    if finishes(night, plan, schedule) { finishes(night, own, schedule) }
   }
 
   gaps = try recipe_gaps(night, own)
@@ -52,6 +100,10 @@ pub fn window(night: Night, plan: [Minute?], job: Size) -> (Minute, Minute)? {
 
 // Has `first` give up a resource before `second` takes it.
 fn make_way(night: Night, first: Size, second: Size, resource: Resource) -> Gap {
+  claim every schedule: Plan {
+    if makes_way(night, schedule, first, second, resource) { result.holds(schedule) }
+  }
+
   (earlier, minutes) = match resource {
     :bowl => wait_end(night, first)
     :baker | :shelf => (first, Int(night.jobs[first].step.minutes))
@@ -60,12 +112,31 @@ fn make_way(night: Night, first: Size, second: Size, resource: Resource) -> Gap 
   Gap { earlier, later: second, minutes }
 }
 
-// Every working schedule has at least one of these gaps.
-fn remedies(night: Night, clash: Clash) -> List<Gap> {
+// Jobs of a clash that can't all hold a resource at once, whatever their times.
+fn rivals_in(night: Night, clash: Clash) -> (Resource, List<Size>) {
+  claim every plan: Plan {
+    if plan.size == night.jobs.size and referee.is_real(night, plan, clash) {
+      are_rivals(night, result.1, result.0)
+    }
+  }
+
   :overlap(shortage, jobs, _) = clash else panic("the recipes' gaps rule out a mistimed job")
-  (resource, rivals) = match shortage {
+  match shortage {
     :too_few(resource) => (resource, copy jobs[..=resource.supply(night)])
     :two_heats => (Resource.shelf, copy referee.at_odds(night, jobs)[..])
+  }
+}
+
+// Each way for one rival to make way for another.
+fn orderings(night: Night, rivals: [Size], resource: Resource) -> List<Gap> {
+  claim every schedule: Plan {
+    every first in rivals {
+      every second in rivals {
+        if first != second and makes_way(night, schedule, first, second, resource) {
+          any gap in result { gap.holds(schedule) }
+        }
+      }
+    }
   }
 
   rivals.flat_map(first => {
@@ -73,20 +144,67 @@ fn remedies(night: Night, clash: Clash) -> List<Gap> {
   })
 }
 
+// Every working schedule has at least one of these gaps.
+fn remedies(night: Night, plan: [Minute?], clash: Clash) -> List<Gap> {
+  proved require plan.size == night.jobs.size and referee.is_real(night, plan, clash)
+  claim every schedule: Plan {
+    if rules.works(night, schedule) {
+      any gap in result { gap.holds(schedule) }
+    }
+  }
+
+  (resource, rivals) = rivals_in(night, clash)
+  prove every schedule: Plan {
+    if rules.works(night, schedule) { one_makes_way(night, schedule, rivals, resource) }
+  } by {
+    rivals_take_turns(night, schedule, rivals, resource)
+  }
+
+  orderings(night, rivals, resource)
+}
+
+// The remedies that are still open for some clash of the plan, or none if it has no clash. The
+// clash with the fewest is the quickest to show a dead end, and the roomiest remedy comes first.
+fn ways_out(night: Night, plan: [Minute?], gaps: Gaps) -> List<Gap>? {
+  require plan.size == night.jobs.size
+  claim (result is none) == rules.breaks_no_rule(night, plan)
+  claim if result is some(ways) {
+    every schedule: Plan {
+      if rules.works(night, schedule) and gaps.allows(schedule) {
+        any gap in ways { gap.holds(schedule) }
+      }
+    }
+  }
+
+  choices = referee.clashes(night, plan).map(clash => {
+    remedies(night, plan, clash).filter(gap => gaps.slack(gap) >= 0)
+  })
+
+  fewest = try choices.min_by(choice => choice.size)
+  fewest.sorted_by(gap => -gaps.slack(gap))
+}
+
 fn latest_start(night: Night, gaps: Gaps, job: Size) -> Minute { gaps.most(midnight(night), job) }
 
 fn search(night: Night, plan: [Minute?], take gaps: Gaps) -> Plan? {
   require plan.size == night.jobs.size
-  claim if result is some(found) { rules.works(night, found) and keeps(found, plan) }
+  claim if result is some(found) { finishes(night, plan, found) }
+  claim if result is none {
+    every schedule: Plan {
+      not (finishes(night, plan, schedule) and (old gaps).allows(schedule))
+    }
+  }
 
   latest: Plan =
     List.filled_by(plan.size, job => some(plan[job] else latest_start(night, gaps, job)))
-  choices = referee.clashes(night, latest)
-    .map(clash => { remedies(night, clash).filter(gap => gaps.slack(gap) >= 0) })
+  ways = ways_out(night, latest, gaps) else return latest
+  for at, gap in ways {
+    invariant every schedule: Plan {
+      if finishes(night, plan, schedule) and (old gaps).allows(schedule) {
+        gaps.allows(schedule) and every failed in ways[..at] { not failed.holds(schedule) }
+      }
+    }
 
-  // The clash with the fewest ways out is the quickest to show a dead end.
-  fewest = choices.min_by(choice => choice.size) else return latest
-  for gap in fewest.sorted_by(gap => -gaps.slack(gap)) {
     var tried = copy gaps
     if tried.add(gap) and search(night, plan, tried) is some(found) { return found }
     if not gaps.add(gap.opposite()) { break }
@@ -95,15 +213,10 @@ fn search(night: Night, plan: [Minute?], take gaps: Gaps) -> Plan? {
   none
 }
 
-pub spec fn keeps(schedule: [Minute?], plan: [Minute?]) -> Bool {
-  schedule.size == plan.size
-    and every job in 0..plan.size { plan[job] is none or schedule[job] == plan[job] }
-}
-
-// Returns none only if no working schedule keeps the plan's times.
 pub fn finish(night: Night, plan: [Minute?]) -> Plan? {
   require plan.size == night.jobs.size
-  claim if result is some(found) { rules.works(night, found) and keeps(found, plan) }
+  claim if result is some(found) { finishes(night, plan, found) }
+  claim (result is none) == is_dead_end(night, plan)
 
   search(night, plan, try recipe_gaps(night, plan))
 }
