@@ -69,6 +69,7 @@ fn merit(chain: Chain) -> (Bool, Int) {
 
 // What leads up to a job shows why it isn't sooner, so a chain can start before the one it's about.
 fn best_chain(night: Night, plan: [Minute?], schedule: [Minute?], about: Size?) -> Chain {
+  proved require chains.is_tight(night, plan, schedule)
   claim chains.is_taut(night, schedule, result)
 
   jobs_where(night, job => plan[job] is none)

@@ -86,6 +86,13 @@ pub spec fn has_enough(night: Night, plan: [Minute?], resource: Resource, minute
   }
 }
 
+pub spec fn Shortage.resource(self) -> Resource {
+  match self {
+    :too_few(resource) => resource
+    :two_heats => :shelf
+  }
+}
+
 pub spec fn is_overlap(
   night: Night,
   plan: [Minute?],

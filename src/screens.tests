@@ -1,0 +1,60 @@
+import ./chains
+import ./night { Job }
+import ./recipes { Pause, Step, Wait }
+import ./samples { at, plan_of }
+
+fn chain_text(night: Night, plan: [Minute?]) -> Text {
+  chain_lines(night, hints.hint(night, plan) else panic("there's no hint")).join("\n")
+}
+
+fn scones(batches: Size, bowls: Size, shelves: Size) -> Night {
+  Night(List.filled(batches, :scones), at("4:00"), bowls, shelves)
+}
+
+test "a chain names the bowl, the baker or the shelf that's handed over" {
+  expect chain_text(scones(2, bowls: 1, shelves: 2), plan_of("4:50 - 5:30 5:07 5:22 5:40")) == """
+      5:07  A2 (cut the scones)
+       |      empties its bowl just in time for
+      5:07  B1 (mix the scones), where you put it
+    """
+  crowded = plan_of("- 5:20 5:40 4:53 5:08 5:30 4:43 5:03 5:25")
+  expect chain_text(scones(3, bowls: 3, shelves: 3), crowded) == """
+      4:58  A1 (mix the scones)
+       |      takes 10 min, and frees a baker just in time for
+      5:08  B2 (cut the scones), where you put it
+    """
+  expect chain_text(scones(2, bowls: 2, shelves: 1), plan_of("4:45 5:00 - 5:05 5:20 5:38")) == """
+      5:23  A3 (bake the scones)
+       |      takes 15 min, and frees a shelf just in time for
+      5:38  B3 (bake the scones), where you put it
+    """
+}
+
+test "a chain runs back to a dough that can't wait" {
+  expect chain_text(scones(1, bowls: 1, shelves: 1), plan_of("4:41 - 5:31")) == """
+      5:06  A2 (cut the scones)
+       |      can't wait, having had its full 15 min to rest since
+      4:41  A1 (mix the scones), where you put it
+    """
+}
+
+fn bake(order: Size, label: Str, heat: Int, most: Pause) -> Job {
+  wait = Wait { verb: "cool", least: 0, most }
+  Job { order, label, step: Step { verb: "bake", need: :oven(heat), minutes: 10, wait } }
+}
+
+test "a chain can run in a circle" {
+  jobs: List<Job> = [bake(0, "A1", 200, 10), bake(0, "A2", 200, 60), bake(1, "B1", 220, 60)]
+  night = Night { arrival: at("4:00"), bowls: 1, shelves: 2, dishes: [:tarts, :scones], jobs }
+  schedule = plan_of("5:00 5:20 5:10")
+  chain = chains.follow(night, night.blank_plan(), schedule, 0)
+  expect chain_lines(night, Hint { schedule, chain, dead_end: none }).join("\n") == """
+      5:00  A1 (bake the custard tarts)
+       |      takes 10 min, and comes out just in time to change the heat for
+      5:10  B1 (bake the scones)
+       |      takes 10 min, and comes out just in time to change the heat for
+      5:20  A2 (bake the custard tarts)
+       |      can't wait, having had its full 10 min to cool since
+      5:00  A1 again, so none of these can slip alone
+    """
+}
