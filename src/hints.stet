@@ -18,13 +18,54 @@ pub data Hint { schedule: Plan, chain: Chain, dead_end: DeadEnd? }
 
 pub fn Hint.job_to_try(self) -> Size { @dead_end?.job else @chain.links[0].job }
 
-fn can_finish(night: Night, plan: [Minute?]) -> Bool { solver.finish(night, plan) is not none }
+// No working schedule has the blamed job and its rivals where the player put them.
+spec fn is_to_blame(night: Night, plan: [Minute?], dead_end: DeadEnd) -> Bool {
+  dead_end.job < plan.size
+    and every rival in dead_end.rivals {
+      rival < plan.size and rival != dead_end.job and plan[rival] is not none
+    }
+    and every schedule: Plan {
+      not (rules.works(night, schedule)
+        and schedule.size == plan.size
+        and schedule[dead_end.job] == plan[dead_end.job]
+        and every rival in dead_end.rivals { schedule[rival] == plan[rival] })
+    }
+}
+
+// Of the player's times, the schedule gives up all that the dead end names, and no others.
+spec fn names_what_moves(plan: [Minute?], schedule: [Minute?], dead_end: DeadEnd) -> Bool {
+  schedule.size == plan.size
+    and every job in dead_end.others { job < plan.size and job != dead_end.job }
+    and every job in 0..plan.size {
+      (plan[job] is not none and schedule[job] != plan[job])
+        == (job == dead_end.job or dead_end.others.has(job))
+    }
+}
+
+// `kept` has some of the plan's times, and no working schedule has both those and any of the rest.
+spec fn has_all_that_fit(night: Night, plan: [Minute?], kept: [Minute?], until: Int) -> Bool {
+  solver.keeps(plan, kept) and every job in 0..min(until, plan.size) {
+    if kept[job] != plan[job] {
+      every schedule: Plan {
+        if solver.finishes(night, kept, schedule) { schedule[job] != plan[job] }
+      }
+    }
+  }
+}
+
+fn can_finish(night: Night, plan: [Minute?]) -> Bool {
+  claim result == not solver.is_dead_end(night, plan)
+
+  solver.finish(night, plan) is not none
+}
 
 fn jobs_where(night: Night, test: fn(Size) -> Bool) -> List<Size> {
   List.filled_by(night.jobs.size, job => Size(job)).filter(test)
 }
 
 fn without(plan: [Minute?], job: Size) -> Plan {
+  claim result == plan.with_item_at(job, none)
+
   var rest = copy plan
   rest[job] = none
   rest
@@ -33,14 +74,21 @@ fn without(plan: [Minute?], job: Size) -> Plan {
 // Keeps all of a failed plan's times but one if it can, and otherwise each that fits with those
 // before it.
 fn salvage(night: Night, plan: [Minute?]) -> Plan {
+  proved require plan.size == night.jobs.size and solver.is_dead_end(night, plan)
+  claim has_all_that_fit(night, plan, result, plan.size)
+
   placed = jobs_where(night, job => plan[job] is not none)
   if placed.last_where(job => can_finish(night, without(plan, job))) is some(job) {
     return without(plan, job)
   }
 
   var kept = night.blank_plan()
-  for job in placed {
-    kept[job] = plan[job]
+  for job, start in plan {
+    invariant has_all_that_fit(night, plan, kept, job)
+    invariant every later in job..plan.size { kept[later] is none }
+
+    if start is none { continue }
+    kept[job] = start
     if not can_finish(night, kept) { kept[job] = none }
   }
 
@@ -49,11 +97,16 @@ fn salvage(night: Night, plan: [Minute?]) -> Plan {
 
 // Blames the first time that wasn't kept, and drops each kept one that has no part in its trouble.
 fn diagnose(night: Night, plan: [Minute?], kept: [Minute?]) -> DeadEnd {
+  proved require plan.size == night.jobs.size and has_all_that_fit(night, plan, kept, plan.size)
+  claim is_to_blame(night, plan, result) and names_what_moves(plan, kept, result)
+
   dropped = jobs_where(night, job => plan[job] != kept[job])
   culprit = dropped[0]
   var stuck = copy kept
   stuck[culprit] = plan[culprit]
   for job in jobs_where(night, job => kept[job] is not none) {
+    invariant solver.keeps(plan, stuck) and solver.is_dead_end(night, stuck)
+
     if not can_finish(night, without(stuck, job)) { stuck[job] = none }
   }
 
@@ -70,7 +123,10 @@ fn merit(chain: Chain) -> (Bool, Int) {
 // What leads up to a job shows why it isn't sooner, so a chain can start before the one it's about.
 fn best_chain(night: Night, plan: [Minute?], schedule: [Minute?], about: Size?) -> Chain {
   proved require chains.is_tight(night, plan, schedule)
-  claim chains.is_taut(night, schedule, result)
+  claim chains.is_taut(night, schedule, result) and chains.is_open(plan, result)
+  claim if about is some(job) {
+    any link in result.links { link.job == job }
+  }
 
   jobs_where(night, job => plan[job] is none)
       .map(job => chains.follow(night, plan, schedule, job))
@@ -84,11 +140,37 @@ pub fn hint(night: Night, plan: [Minute?]) -> Hint? {
   require plan.size == night.jobs.size
   claim (result is none) == rules.works(night, plan)
 
-  // A hint never leads into a dead end, and it keeps the player's times unless it says otherwise.
+  // It reports a dead end just when there is one, and otherwise keeps all the player's times.
   claim if result is some(given) {
     rules.works(night, given.schedule)
-      and chains.is_taut(night, given.schedule, given.chain)
-      and (given.dead_end is not none or solver.keeps(given.schedule, plan))
+      and if given.dead_end is some(dead_end) {
+        solver.is_dead_end(night, plan)
+          and is_to_blame(night, plan, dead_end)
+          and names_what_moves(plan, given.schedule, dead_end)
+      } else {
+        solver.keeps(given.schedule, plan)
+      }
+  }
+
+  // A chain that ends at a job "where you put it" has that job at the player's time.
+  claim if result is some(given) {
+    chains.is_taut(night, given.schedule, given.chain)
+      and if given.chain.end is :placed(job) { plan[job] == given.schedule[job] }
+  }
+
+  // The job to try is in the chain, and the player doesn't already have it at that time.
+  claim if result is some(given) {
+    any link in given.chain.links { link.job == given.job_to_try() }
+      and plan[given.job_to_try()] != given.schedule[given.job_to_try()]
+  }
+
+  // A player who could have finished still can, after doing as the hint says.
+  claim if result is some(given) and not solver.is_dead_end(night, plan) {
+    solver.finishes(
+      night,
+      plan.with_item_at(given.job_to_try(), given.schedule[given.job_to_try()]),
+      given.schedule,
+    )
   }
 
   if referee.accepts(night, plan) { return none }

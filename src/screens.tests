@@ -1,4 +1,6 @@
+import random
 import ./chains
+import ./model
 import ./night { Job }
 import ./recipes { Pause, Step, Wait }
 import ./samples { at, plan_of }
@@ -57,4 +59,55 @@ test "a chain can run in a circle" {
        |      can't wait, having had its full 10 min to cool since
       5:00  A1 again, so none of these can slip alone
     """
+}
+
+test "a dead end's hint names each time that it gives up" {
+  expect hint(Puzzle(2).night, plan_of("4:00 5:10 - 4:00 - 6:00")).join("\n") == """
+    Dead end: no working schedule has A1 at 4:00. What follows also moves B1 and B3.
+    One way to finish has this chain, with no slack left:
+
+      4:55  A1 (mix the muffins)
+       |      takes 15 min, and ends just in time for
+      5:10  A2 (spoon the muffins), where you put it
+
+    Try A1 4:55
+    """
+}
+
+// Adds up the minutes in a link's words, as a player would who's checking them.
+fn minutes_in(reason: Str) -> Int { reason.words().filter_map(word => word.to_int()).sum() }
+
+test "the times that a hint prints add up, and what it says to try is a new time in its chain" {
+  set_time_limit(120s)
+  puzzle = Puzzle(each(2..11))
+  night = puzzle.night
+  var rng = random.new(puzzle.number)
+  schedule = model.odd_schedule(puzzle, edit rng)
+  for round in 0..6 {
+    var plan = schedule.map(start => if rng.chance(0.5) { start } else { none })
+    if round % 2 == 1 { plan[rng.below(plan.size)] = rng.between(night.arrival, 360) }
+    if model.works(night, plan) { continue }
+
+    [outlook, chain, advice] =
+      hint(night, plan).split_where(line => line.is_empty()) else panic("a hint has three parts")
+    if round % 2 == 0 { expect not outlook[0].starts_with("Dead end") }
+
+    for row in 1..chain.size by 2 {
+      gap = at(chain[row + 1][2..6]) - at(chain[row - 1][2..6])
+      if chain[row].contains("can't wait") {
+        earlier = job_labeled(night, chain[row + 1][8..10])
+        expect -gap == night.jobs[earlier].step.minutes + minutes_in(chain[row])
+      } else {
+        expect gap == minutes_in(chain[row])
+      }
+    }
+
+    ["Try", label, time] = advice[0].words().list() else panic("the hint has no advice")
+    expect plan[job_labeled(night, label)] != at(time)
+    expect chain.any(line => line.starts_with("  {time}  {label} ("))
+  }
+}
+
+fn job_labeled(night: Night, label: Str) -> Size {
+  night.jobs.find_where(job => job.label == label) else panic("no job has that label")
 }
