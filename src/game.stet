@@ -3,7 +3,8 @@ import ./clock
 import ./commands { Command, Move, Refusal }
 import ./night { Plan }
 import ./puzzles { Puzzle }
-import ./screens { Lines, paragraph, stack }
+import ./rules
+import ./screens { Lines, good_news, paragraph, stack }
 
 type Board { puzzle: Frozen<Puzzle>, plan: Plan }
 
@@ -13,6 +14,8 @@ fn Board.new(number: puzzles.Number) -> Board {
   puzzle = Puzzle(number)
   Board { plan: puzzle.night.blank_plan(), puzzle: Frozen.of(puzzle) }
 }
+
+spec fn Board.is_won(self) -> Bool { rules.works(@puzzle.night, @plan) }
 
 fn Board.order_list(self) -> Lines { screens.order_list(@puzzle, @plan) }
 
@@ -62,6 +65,11 @@ fn Game.go_to(edit self, number: puzzles.Number) -> Lines {
 }
 
 fn Game.obey(edit self, command: Command) -> Lines? {
+  // Moves that make a working schedule are answered with the news, and so is a look at the chart.
+  claim if succeeds and command is :moves(_) | :simple(:show | :chart) and @board.is_won() {
+    result is some(lines) and lines.has(good_news)
+  }
+
   match command {
     :moves(moves) => @play(moves)
     :go_to(number) => @go_to(number)
@@ -82,5 +90,8 @@ fn Game.obey(edit self, command: Command) -> Lines? {
 
 // Returns none when the player quits.
 pub fn Game.reply(edit self, line: Str) -> Lines? {
+  // Whatever is typed, there's no news of a win unless the times now on the board work.
+  claim if screens.victory called or screens.no_hint_needed called { @board.is_won() }
+
   @obey(commands.parse(@board.puzzle.night, line)) catch refusal { paragraph(refusal.reason) }
 }

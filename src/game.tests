@@ -1,3 +1,6 @@
+import random
+import ./model
+
 const victory = "Six o'clock, and everything is warm!"
 
 fn Game.say(edit self, line: Str) -> Text { (@reply(line) else panic("the game ended")).join("\n") }
@@ -17,6 +20,54 @@ test "a working schedule wins, though it isn't the game's own" {
   expect game.say("B3 5:07 D3 5:16 A3 5:35").contains("Two heats")
   expect game.say("D1 4:50 D2 5:05 D3 5:15 C1 4:35 C2 5:15 C3 5:35 B4 5:44").contains(victory)
   expect game.board.plan != game.board.puzzle.answer
+}
+
+fn Game.type_in(edit self, schedule: Plan) -> Text {
+  var line = ""
+  for index, job in @board.puzzle.night.jobs {
+    line.add("{job.label} {clock.format(schedule[index] else panic("the schedule has a gap"))} ")
+  }
+
+  @say(line)
+}
+
+test "a schedule that's typed in wins just when a plain judge says that it works" {
+  set_time_limit(120s)
+  var game = Game(each(2..11)), wins = 0
+  puzzle = Puzzle(game.board.puzzle.number)
+  var rng = random.new(puzzle.number)
+  working = model.odd_schedule(puzzle, edit rng)
+  expect game.type_in(working).contains(victory)
+  for _ in 0..120 {
+    schedule = model.nudged(working, edit rng)
+    works = model.works(puzzle.night, schedule)
+    reply = game.type_in(schedule)
+    expect game.board.plan == schedule
+    expect reply.contains(victory) == works
+    expect reply.contains("\n! ") == not works
+    if works { wins += 1 }
+  }
+
+  expect 5 <= wins <= 115  // Both answers have to come up.
+}
+
+test "the news of a win follows the board, through undo and a change of night" {
+  var game = Game(1)
+  expect not game.say("answer").contains(victory)
+  expect game.say("A 5:10").contains(victory) and game.say("show").contains(victory)
+  expect not game.say("A3 +1").contains(victory)
+  expect game.say("hint").starts_with("Dead end")
+  expect game.say("undo").contains(victory)
+  expect not game.say("next").contains(victory) and not game.say("chart").contains(victory)
+  expect game.say("undo").contains(victory)
+  expect not game.say("clear A2").contains(victory)
+}
+
+test "three jobs at six clash, though no recipe's limit is broken yet" {
+  var game = Game(3)
+  reply = game.say("A1 6:00 B1 6:00 C1 6:00")
+  expect reply.contains("! No baker: from 6:00 to 6:10, A1, B1 and C1 each need one")
+  expect not reply.contains("No clashes")
 }
 
 test "typing in the answer wins" {

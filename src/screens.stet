@@ -8,6 +8,7 @@ import ./hints { Hint }
 import ./night { Night, bakers }
 import ./puzzles { Puzzle }
 import ./referee
+import ./rules
 
 pub type Lines = List<Text>
 
@@ -50,7 +51,19 @@ pub fn paragraph(text: Str, lead: Str = "") -> Lines {
 }
 
 // Puts a blank line between the parts.
-pub fn stack(parts: [Lines]) -> Lines { parts.filter(part => not part.is_empty()).join([""]) }
+pub fn stack(parts: [Lines]) -> Lines {
+  claim every part in parts {
+    every line in part { result.has(line) }
+  }
+
+  var lines = Lines()
+  for part in parts {
+    if not lines.is_empty() and not part.is_empty() { lines.push("") }
+    lines.extend(part)
+  }
+
+  lines
+}
 
 pub fn cards_of(night: Night, plan: [Minute?], orders: [Size]) -> Lines {
   orders.flat_map(order => cards.card(night, plan, order))
@@ -67,18 +80,24 @@ pub fn order_list(puzzle: Puzzle, plan: [Minute?]) -> Lines {
   stack([heading, cards_of(night, plan, List.filled_by(night.dishes.size, order => order))])
 }
 
+pub const good_news = "      )  (    )  (        Six o'clock, and everything is warm!"
+
+// The claims about winning name this function and the next, so any news of a win belongs in them.
 fn victory(night: Night) -> Lines {
+  claim result.has(good_news)
+
   dishes = explain.listing(night.dishes.map(dish => dish.title.lower_ascii()))
-  [
-    "     (   )   (   )",
-    "      )  (    )  (        Six o'clock, and everything is warm!",
-    "    (_/_/_/_/_/_/_/_)",
-    "",
-  ] + paragraph("Ben puts out the {dishes}, and Ana opens the door. Type next for another night.")
+  ["     (   )   (   )", good_news, "    (_/_/_/_/_/_/_/_)", ""]
+    + paragraph("Ben puts out the {dishes}, and Ana opens the door. Type next for another night.")
 }
+
+fn no_hint_needed() -> Lines { ["Your schedule works. Type next for another night."] }
 
 // Says that the plan works, or else what's wrong with it and what it lacks.
 fn verdict(night: Night, plan: [Minute?]) -> Lines {
+  claim (victory called) == rules.works(night, plan)
+  claim if rules.works(night, plan) { result.has(good_news) }
+
   if referee.accepts(night, plan) { return victory(night) }
 
   var lines = referee.clashes(night, plan)
@@ -98,6 +117,8 @@ fn verdict(night: Night, plan: [Minute?]) -> Lines {
 }
 
 pub fn progress(night: Night, plan: [Minute?]) -> Lines {
+  claim if rules.works(night, plan) { result.has(good_news) }
+
   stack([chart.draw(night, plan) + [chart.legend], verdict(night, plan)])
 }
 
@@ -123,7 +144,9 @@ fn chain_lines(night: Night, given: Hint) -> Lines {
 }
 
 pub fn hint(night: Night, plan: [Minute?]) -> Lines {
-  given = hints.hint(night, plan) else return ["Your schedule works. Type next for another night."]
+  claim (no_hint_needed called) == rules.works(night, plan)
+
+  given = hints.hint(night, plan) else return no_hint_needed()
   outlook = match given.dead_end {
     some(dead_end) => explain.dead_end(night, plan, dead_end)
     none if plan.all(start => start is none) => "Nothing's placed yet."

@@ -111,3 +111,7 @@ test "the times that a hint prints add up, and what it says to try is a new time
 fn job_labeled(night: Night, label: Str) -> Size {
   night.jobs.find_where(job => job.label == label) else panic("no job has that label")
 }
+
+test "parts are stacked with one blank line between them, and empty ones are left out" {
+  expect stack([[], ["a", "b"], [], ["c"], []]) == ["a", "b", "", "c"]
+}
