@@ -93,5 +93,8 @@ pub fn Game.reply(edit self, line: Str) -> Lines? {
   // Whatever is typed, there's no news of a win unless the times now on the board work.
   claim if screens.victory called or screens.no_hint_needed called { @board.is_won() }
 
+  // A line with a mistake in it changes nothing.
+  claim if commands.refuse called { identical(self, old self) }
+
   @obey(commands.parse(@board.puzzle.night, line)) catch refusal { paragraph(refusal.reason) }
 }

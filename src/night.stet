@@ -26,7 +26,24 @@ pub fn letter(order: Size) -> Char {
   Char(u8('A' + order))
 }
 
+// The rules read their lengths and limits from the jobs, so those have to be the recipes' own: each
+// dish's steps, all of them and in order, as one order.
+pub spec fn Night.follows_recipes(self) -> Bool {
+  every a in 0..@jobs.size {
+    @jobs[a].order < @dishes.size and every b in 0..a { @jobs[b].order <= @jobs[a].order }
+  }
+    and every order, dish in @dishes {
+      @jobs.filter(job => job.order == order).map(job => job.step) == dish.steps()
+    }
+}
+
 pub fn Night.new(dishes: [Dish], arrival: Minute, bowls: Size, shelves: Size) -> Night {
+  claim result.follows_recipes()
+  claim result.dishes == dishes
+    and result.arrival == arrival
+    and result.bowls == bowls
+    and result.shelves == shelves
+
   var jobs = List<Job>()
   for order, dish in dishes {
     for index, step in dish.steps() {

@@ -21,7 +21,7 @@ pub type Puzzle {
   pub readonly answer: Plan,
 }
   // Each order list has a working schedule.
-  claim rules.works(@night, @answer)
+  claim rules.works(@night, @answer) and @night.follows_recipes()
 
 data OrderList { title: Text, bowls: Size, shelves: Size, dishes: List<Dish> }
 
