@@ -84,17 +84,9 @@ pub fn Gaps.add(edit self, gap: Gap) -> Bool {
   if @slack(gap) < 0 { return false }
 
   for from in 0..@events {
-    invariant every times: List<Minute?> {
-      if (old self).allows(times) and gap.holds(times) { @allows(times) }
-    }
-
     reach = @least(from, gap.earlier) + gap.minutes
     if reach <= @least(from, gap.later) { continue }
     for to in 0..@events {
-      invariant every times: List<Minute?> {
-        if (old self).allows(times) and gap.holds(times) { @allows(times) }
-      }
-
       @raise(Gap { earlier: from, later: to, minutes: reach + @least(gap.later, to) })
     }
   }

@@ -84,6 +84,7 @@ fn salvage(night: Night, plan: [Minute?]) -> Plan {
 
   var kept = night.blank_plan()
   for job, start in plan {
+    // A time that doesn't fit now won't fit later, when more are kept.
     invariant has_all_that_fit(night, plan, kept, job)
     invariant every later in job..plan.size { kept[later] is none }
 

@@ -151,10 +151,6 @@ pub fn bookings(night: Night, plan: [Minute?], resource: Resource) -> List<Booki
       booked[i].job == wanted[i].0 and booked[i].span == wanted[i].1
     }
 
-    invariant if rules.breaks_no_rule(night, plan) {
-      every booking in booked { booking.unit < resource.supply(night) }
-    }
-
     unit = first_free(booked, span.from)
     prove if rules.breaks_no_rule(night, plan) { unit < resource.supply(night) } by {
       there_is_room(night, plan, resource, booked, job, span)

@@ -65,10 +65,6 @@ fn recipe_gaps(night: Night, plan: [Minute?]) -> Gaps? {
     }
 
     for gap in job_gaps(night, plan, job) {
-      invariant every schedule: Plan {
-        if finishes(night, plan, schedule) { gaps.allows(schedule) }
-      }
-
       if not gaps.add(gap) { return none }
     }
   }

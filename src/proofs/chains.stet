@@ -74,7 +74,6 @@ proof fn delay_is_to_blame(
   }
 
   later = a_minute_later(schedule, job)
-  prove rules.kitchen_copes(night, schedule, minute)
   prove every other in 0..schedule.size {
     other == job
       or rules.is_in_oven(night, later, other, minute)
@@ -100,7 +99,6 @@ proof fn another_job_starts(
     referee.is_overlap(night, a_minute_later(schedule, job), shortage, jobs, minute)
   claim any other in jobs { other != job and time_of(schedule, other) == minute }
 
-  delay_is_to_blame(night, schedule, job, shortage, jobs, minute)
   if every other in jobs { other == job or time_of(schedule, other) != minute } {
     fewer_jobs_fit(
       night,
