@@ -16,7 +16,7 @@ pub type Word = show | chart | undo | hint | answer | nights | next | help | qui
 
 pub data Refusal { reason: Text }
 
-fn refuse(reason: Str) -> never { fail Refusal { reason } }
+pub fn refuse(reason: Str) -> never { fail Refusal { reason } }
 
 // Echoes enough of a word to recognize it, safely and on one line.
 fn quoted(word: Str) -> Text {
@@ -56,6 +56,8 @@ fn parse_number(words: [Str]) -> puzzles.Number? {
 }
 
 pub fn parse(night: Night, line: Str) -> Command {
+  claim (refuse called) == fails
+
   plain = line.lower_ascii().replace(",", " ")
   words = plain.words().list()
   match words {

@@ -1,6 +1,6 @@
 // A game takes a line and returns its reply.
 import ./clock
-import ./commands { Command, Move, Refusal }
+import ./commands { Command, Move }
 import ./night { Plan }
 import ./puzzles { Puzzle }
 import ./rules
@@ -65,10 +65,8 @@ fn Game.go_to(edit self, number: puzzles.Number) -> Lines {
 }
 
 fn Game.obey(edit self, command: Command) -> Lines? {
-  // Moves that make a working schedule are answered with the news, and so is a look at the chart.
-  claim if succeeds and command is :moves(_) | :simple(:show | :chart) and @board.is_won() {
-    result is some(lines) and lines.has(good_news)
-  }
+  claim (commands.refuse called) == fails
+  claim if fails { identical(self, old self) }
 
   match command {
     :moves(moves) => @play(moves)
@@ -80,8 +78,7 @@ fn Game.obey(edit self, command: Command) -> Lines? {
     :simple(:answer) => screens.answer(@board.puzzle)
     :simple(:nights) => screens.nights()
     :simple(:next) => {
-      @go_to(@board.puzzle.number.checked_add(1)
-        else fail Refusal { reason: "That was the last night." })
+      @go_to(@board.puzzle.number.checked_add(1) else commands.refuse("That was the last night."))
     }
     :simple(:help) => screens.help.lines().map(line => "{line}")
     :simple(:quit) => none
@@ -92,6 +89,13 @@ fn Game.obey(edit self, command: Command) -> Lines? {
 pub fn Game.reply(edit self, line: Str) -> Lines? {
   // Whatever is typed, there's no news of a win unless the times now on the board work.
   claim if screens.victory called or screens.no_hint_needed called { @board.is_won() }
+
+  // Moves that make a working schedule are answered with the news, and so is a look at the chart.
+  claim if last commands.parse returned :moves(_) | :simple(:show | :chart) {
+    if commands.refuse never called and @board.is_won() {
+      result is some(lines) and lines.has(good_news)
+    }
+  }
 
   // A line with a mistake in it changes nothing.
   claim if commands.refuse called { identical(self, old self) }
