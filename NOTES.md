@@ -14,12 +14,15 @@
 4. Any working schedule is accepted, and no other is.
 5. Each order list has a working schedule.
 6. A hint never leads me into a dead end, and its chain really has no slack.
+7. A dead end that a hint reports is real, and the hint names each of my times that it gives up.
+8. I'm told that I've won when my schedule works, and never otherwise.
 
 ## Other rules
 - A job that ends at 4:10 and one that starts at 4:10 don't overlap.
 - A start time can be any minute from 0:00 to 6:00. The chart rounds it down to a column.
 - The bakers come in at the last five-minute mark that leaves a working schedule, and never before
   3:20, so that the chart fits in 80 columns. Starting a job before they come is a clash.
+- Jobs that overlap after 6:00 clash like any others, though the chart stops at 6:00.
 - Until a dough's next job has a time, its bowl counts as taken for the shortest wait.
 - A move that clashes is made and explained. A line with a mistake in it changes nothing.
 - A card's times in brackets go only by that order's recipe and its other times.

@@ -30,24 +30,55 @@ has the rest. On night 2, `A 5:00 B 5:00` draws this, below the two recipe cards
     ! Two heats: from 5:30 to 5:45, A3 needs 180 and B3 needs 220.
 
 ## What's proved
+The proofs are about answers that the game gives. That it always gives one, with no panic and no
+endless search, is only tested, except that judging a schedule and following a chain never panic.
+They stop at the values that the screens are made from, and don't cover the printed words.
+
+**The rules**
 - The referee accepts every working schedule, and no other. In a working schedule (src/rules.stet),
   every job has a time, no minute needs more than two bakers or more bowls or shelves than there
   are, the trays in the oven all want one heat, and every wait is within its recipe's limits.
 - In such a schedule, each order's steps come in turn, after the bakers arrive, and end by six.
-- The referee reports a clash exactly when the times so far break one of those rules.
-- No baker, bowl or shelf is handed two jobs in the same minute.
+- A night's jobs are its recipes' steps, all of them and in order.
+- The referee reports a clash exactly when the times so far break one of those rules. Each clash is
+  real: that rule is broken, by those jobs, in each of those minutes or with that wait.
+
+**Bakers, bowls and shelves**
+- Each job that needs one is handed one, once, for just the minutes that it needs it.
+- None is handed two jobs in the same minute.
+- Unless your times clash, it's one that the kitchen has, so there's never a third baker.
+
+**Winning**
+- Whatever you type, the game shows neither the victory screen nor "Your schedule works" unless the
+  times on the board work. The claim names the two functions that make those, and so wouldn't
+  notice the same words coming from somewhere else.
+- When a line of moves leaves a working schedule, the reply has the line that says you've won. So
+  do the replies to `chart` and `show`.
+- A line whose commands or moves are refused changes nothing.
+
+**Hints**
+- The search misses no schedule. So a hint reports a dead end exactly when no working schedule keeps
+  your times, and a card's brackets never leave out a time that could work with them.
+- No working schedule has the times that a dead end blames. The hint's schedule gives up the times
+  that it says it does, and keeps all your others.
+- The time to try isn't one that you already have for that job. If you could finish before taking
+  it, you still can.
+- Starting any one job of a chain a minute later would break a rule, and it's the rule that the link
+  gives. The job or the opening that follows is what holds it there, to the minute.
+- A chain has no job twice. A circle ends at one of its own jobs, and a job "where you put it" is at
+  your time. That last job may have slack.
 
 ## What's checked on every call
 It's proved that these checks can't be skipped.
-- A night is offered only once the referee has accepted a schedule for it.
-- A hint's times come from a schedule that the referee has accepted, and that keeps all of yours
-  unless the hint reports a dead end. Starting any one job of its chain a minute later would break
-  a rule. (That leaves out a job that you placed, where the chain ends at one.)
+- The search returns a schedule only once the referee has accepted it. So each night that's offered
+  has a working schedule, and a hint's times come from one.
+- The job to try is in the chain that's shown.
 
 ## What's only tested
-- That the search finds a schedule whenever there is one, and so that a dead end is real. It's
-  compared with trying every minute, on small nights.
-- That a night's number yields an order list, and that following the hints wins.
-- That in a working schedule each job is handed a baker, bowl or shelf that the kitchen has.
-- Which jobs a clash or a hint names, reading your commands, and all that's printed, including the
-  chart and the news that you've won.
+- That a night's number yields an order list, with the bakers coming in as late as they can.
+- That following the hints wins, and that a dead end blames no more times than it has to.
+- That every broken rule gets a clash of its own, and that an overlap is timed from start to end.
+- That a card's brackets are no wider than its order allows.
+- Reading your commands, making their moves, and `undo`.
+- All the printed words and the chart. Schedules at odd minutes are typed in and judged by a plain
+  model (src/model.tests), their charts are read back, and the times in printed hints are added up.
