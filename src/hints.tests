@@ -1,4 +1,5 @@
 import random
+import ./model
 import ./puzzles { Puzzle }
 import ./samples { plan_of }
 
@@ -33,6 +34,19 @@ test "a job that's too early gets the chain that leads up to it" {
 test "a night's first hint runs to the opening" {
   night = Puzzle(each(1..8)).night
   expect hint(night, night.blank_plan())?.chain.end == :opening
+}
+
+test "a chain's jobs can't all start a minute later together" {
+  night = Puzzle(480).night
+  plan = plan_of("- - - - - - - - - - - - - 5:10 - - - -")
+  given = hint(night, plan) else panic("there's no hint")
+  var later = copy given.schedule
+  for link in given.chain.links {
+    later[link.job] = later[link.job].map(start => Minute(start + 1))
+  }
+
+  expect model.works(night, given.schedule)
+  expect not model.works(night, later)
 }
 
 // Gives some jobs a time that's at or near the answer's.
