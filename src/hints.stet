@@ -1,6 +1,7 @@
 // Chooses what to tell a player who's stuck.
 import ./chains { Chain }
 import ./clock { Minute }
+import ./gaps { time_of }
 import ./night { Night, Plan }
 import ./referee
 import ./rules
@@ -40,6 +41,21 @@ spec fn names_what_moves(plan: [Minute?], schedule: [Minute?], dead_end: DeadEnd
       (plan[job] is not none and schedule[job] != plan[job])
         == (job == dead_end.job or dead_end.others.has(job))
     }
+}
+
+// While the player's times that it keeps stay put, no jobs of the schedule can start later, alone
+// or together, unless another starts sooner.
+spec fn has_no_slack_left(night: Night, plan: [Minute?], schedule: [Minute?]) -> Bool {
+  every other: Plan {
+    if rules.works(night, other) and every job in 0..plan.size {
+      time_of(other, job) >= time_of(schedule, job)
+        and if plan[job] is some(start) and start == time_of(schedule, job) {
+          time_of(other, job) == start
+        }
+    } {
+      every job in 0..plan.size { time_of(other, job) == time_of(schedule, job) }
+    }
+  }
 }
 
 // `kept` has some of the plan's times, and no working schedule has both those and any of the rest.
@@ -152,6 +168,9 @@ pub fn hint(night: Night, plan: [Minute?]) -> Hint? {
         solver.keeps(given.schedule, plan)
       }
   }
+
+  // There's no slack in the chain, or in any other jobs of its schedule, even if they all move.
+  claim if result is some(given) { has_no_slack_left(night, plan, given.schedule) }
 
   // A chain that ends at a job "where you put it" has that job at the player's time.
   claim if result is some(given) {
