@@ -26,6 +26,7 @@
 - Until a dough's next job has a time, its bowl counts as taken for the shortest wait.
 - A move that clashes is made and explained. A line with a mistake in it changes nothing.
 - A card's times in brackets go only by that order's recipe and its other times.
-- A hint's chain belongs to one way of finishing, and other ways may have slack there.
+- A hint's chain belongs to one way of finishing. A way that starts some other job sooner may have
+  slack there.
 - A night's number always gives the same order list. Any night can be played at any time.
 - Choosing a night starts it afresh, and `undo` goes back. Nothing is saved between runs.

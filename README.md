@@ -65,6 +65,8 @@ They stop at the values that the screens are made from, and don't cover the prin
   it, you still can.
 - Starting any one job of a chain a minute later would break a rule, and it's the rule that the link
   gives. The job or the opening that follows is what holds it there, to the minute.
+- In the hint's way of finishing, no open jobs can start later, alone or together, unless another
+  starts sooner.
 - A chain has no job twice. A circle ends at one of its own jobs, and a job "where you put it" is at
   your time. That last job may have slack.
 

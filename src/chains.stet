@@ -137,32 +137,14 @@ fn delayed(schedule: [Minute?], job: Size) -> Plan {
   later
 }
 
-// Delays each job that the plan leaves open until it has no slack.
+// Delays the jobs that the plan leaves open until none has any slack. Moving one at a time wouldn't
+// do, since jobs that hold each other up in a circle can only move together.
 pub fn tighten(night: Night, plan: [Minute?], take schedule: Plan) -> Plan {
   proved require solver.finishes(night, plan, schedule)
-  claim is_tight(night, plan, result)
+  claim is_tight(night, plan, result) and solver.is_latest(night, plan, result)
 
-  loop {
-    job = loose_job(night, plan, schedule) else return schedule
-    schedule = delayed(schedule, job)
-  }
-}
-
-fn loose_job(night: Night, plan: [Minute?], schedule: [Minute?]) -> Size? {
-  proved require solver.finishes(night, plan, schedule)
-  claim if result is some(job) {
-    job < plan.size and plan[job] is none and rules.works(night, a_minute_later(schedule, job))
-  } else {
-    every job in 0..plan.size {
-      if plan[job] is none { has_no_slack(night, schedule, job) }
-    }
-  }
-
-  for job, start in plan {
-    if start is none and referee.accepts(night, delayed(schedule, job)) { return job }
-  }
-
-  none
+  while solver.finish_later(night, plan, schedule) is some(later) { schedule = later }
+  schedule
 }
 
 // A chain reads best when it follows its recipe, and worst when it runs back in time.

@@ -25,6 +25,19 @@ pub spec fn is_dead_end(night: Night, plan: [Minute?]) -> Bool {
   every schedule: Plan { not finishes(night, plan, schedule) }
 }
 
+spec fn is_no_sooner(other: [Minute?], schedule: [Minute?]) -> Bool {
+  every job in 0..schedule.size { time_of(other, job) >= time_of(schedule, job) }
+}
+
+// No way to finish the plan starts a job later than the schedule does, unless another is sooner.
+pub spec fn is_latest(night: Night, plan: [Minute?], schedule: [Minute?]) -> Bool {
+  every other: Plan {
+    if finishes(night, plan, other) and is_no_sooner(other, schedule) {
+      is_no_sooner(schedule, other)
+    }
+  }
+}
+
 // The events are the jobs' starts, and then this one, which clock times are measured from.
 fn midnight(night: Night) -> Size { night.jobs.size }
 
@@ -215,4 +228,41 @@ pub fn finish(night: Night, plan: [Minute?]) -> Plan? {
   claim (result is none) == is_dead_end(night, plan)
 
   search(night, plan, try recipe_gaps(night, plan))
+}
+
+// Has a job start at least this many minutes later than it does in a schedule.
+fn later_by(night: Night, schedule: [Minute?], job: Size, minutes: Size) -> Gap {
+  start = schedule[job] else panic("a working schedule is complete")
+  Gap { earlier: midnight(night), later: job, minutes: start + minutes }
+}
+
+// Finds a way to finish that starts some job later than the schedule does, and none sooner.
+pub fn finish_later(night: Night, plan: [Minute?], schedule: [Minute?]) -> Plan? {
+  proved require finishes(night, plan, schedule)
+  claim if result is some(found) { finishes(night, plan, found) }
+  claim if result is none { is_latest(night, plan, schedule) }
+
+  var gaps = recipe_gaps(night, plan) else panic("a working schedule follows the recipes")
+  for job in 0..plan.size {
+    invariant every other: Plan {
+      if finishes(night, plan, other) and is_no_sooner(other, schedule) { gaps.allows(other) }
+    }
+
+    if not gaps.add(later_by(night, schedule, job, 0)) { panic("a schedule fits its own times") }
+  }
+
+  for job in 0..plan.size {
+    invariant every other: Plan {
+      if finishes(night, plan, other) and is_no_sooner(other, schedule) {
+        every tried in 0..job { time_of(other, tried) <= time_of(schedule, tried) }
+      }
+    }
+
+    var later = copy gaps
+    if later.add(later_by(night, schedule, job, 1)) and search(night, plan, later) is some(found) {
+      return found
+    }
+  }
+
+  none
 }
