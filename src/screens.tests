@@ -115,3 +115,9 @@ fn job_labeled(night: Night, label: Str) -> Size {
 test "parts are stacked with one blank line between them, and empty ones are left out" {
   expect stack([[], ["a", "b"], [], ["c"], []]) == ["a", "b", "", "c"]
 }
+
+test "the list of nights doesn't promise each its own orders, since a drawn list can come up again" {
+  expect Puzzle(18).night == Puzzle(24).night
+  expect nights().last()
+    == "From night 8 on, four to six orders are drawn, so a list can come up again."
+}
