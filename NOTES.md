@@ -6,6 +6,8 @@
 - **How long is a bowl in use?** From the start of the mixing until that dough's next job starts.
 - **What is "warm at six"?** An order's last wait ends at 6:00, and has limits like any other.
 - **Does the oven take time to change heat, or hands to load?** The spec names neither, so no.
+- **May an order list come up twice?** It may: each night from 8 on is drawn by itself, and night 24
+  is night 18 again. Dealing all the lists before any repeats would change what each number gives.
 
 ## Rules that must always hold
 1. No baker does two jobs in the same minute, and no bowl holds two doughs.

@@ -2,7 +2,7 @@
 
 A scheduling puzzle for the terminal. Ana and Ben have a list of loaves and pastries, a bowl or two
 and one oven. You give each job a start time, so that no dough spoils and everything is warm when
-the shop opens at six. There's a week of order lists, and a new one for every night after that.
+the shop opens at six. There's a week of order lists, and one is drawn for each night after that.
 
     stet build      # writes tmp/main
     tmp/main        # starts on night 1

@@ -174,6 +174,7 @@ pub fn answer(puzzle: Puzzle) -> Lines {
 
 pub fn nights() -> Lines {
   titles = puzzles.first_week_titles()
-  List.filled_by(titles.size, index => "  night {index + 1}  {titles[index]}")
-    + ["From night {titles.size + 1} on, each number has its own list of four to six orders."]
+  List.filled_by(titles.size, index => "  night {index + 1}  {titles[index]}") + [
+    "From night {titles.size + 1} on, four to six orders are drawn, so a list can come up again.",
+  ]
 }
