@@ -4,10 +4,18 @@
 - **Who picks the baker?** The spec has the player assign only start times. So either baker can do
   any job, and the program hands out bakers, bowls and shelves.
 - **How long is a bowl in use?** From the start of the mixing until that dough's next job starts.
+  If that's put too soon, the bowl is freed too soon: on night 2, `A1 5:10 A2 5:00 B1 5:10` gets
+  "Too soon" but no "No bowl". It could instead be held at least until the mixing ends.
 - **What is "warm at six"?** An order's last wait ends at 6:00, and has limits like any other.
 - **Does the oven take time to change heat, or hands to load?** The spec names neither, so no.
 - **May an order list come up twice?** It may: each night from 8 on is drawn by itself, and night 24
   is night 18 again. Dealing all the lists before any repeats would change what each number gives.
+- **Is it a clash when an order's times leave no room for its other jobs?** Not yet. On night 1,
+  `A1 5:40 A3 5:20` bakes before mixing, and `A1 6:00` mixes after opening, yet both get "No clashes
+  so far". The card says "(no time fits)", and `hint` finds the dead end. It could be a clash at once.
+- **Must a hint's chain reach the opening?** No. It may stop at a job that the player placed, which
+  could have slack of its own, or rarely in a circle (night 91, `A2 3:56`), which doesn't show what
+  holds the circle there. It could instead go on to 6:00 wherever that's possible.
 
 ## Rules that must always hold
 1. No baker does two jobs in the same minute, and no bowl holds two doughs.
@@ -24,7 +32,8 @@
 - A start time can be any minute from 0:00 to 6:00. The chart rounds it down to a column.
 - The bakers come in at the last five-minute mark that leaves a working schedule, and never before
   3:20, so that the chart fits in 80 columns. Starting a job before they come is a clash.
-- Jobs that overlap after 6:00 clash like any others, though the chart stops at 6:00.
+- Jobs that overlap before the bakers come or after 6:00 clash like any others. The chart doesn't
+  reach there, so it only has a mark in its first or last column.
 - Until a dough's next job has a time, its bowl counts as taken for the shortest wait.
 - A move that clashes is made and explained. A line with a mistake in it changes nothing.
 - A card's times in brackets go only by that order's recipe and its other times.

@@ -42,9 +42,12 @@ They stop at the values that the screens are made from, and don't cover the prin
 - A night's jobs are its recipes' steps, all of them and in order.
 - The referee reports a clash exactly when the times so far break one of those rules. Each clash is
   real: that rule is broken, by those jobs, in each of those minutes or with that wait.
+- A wait is only judged once the jobs on both sides of it have times. So "No clashes so far" doesn't
+  mean that you can finish, or even that an order's steps are in turn.
 
 **Bakers, bowls and shelves**
-- Each job that needs one is handed one, once, for just the minutes that it needs it.
+- Each job that needs one is handed one, once, for just the minutes that it needs it. A bowl only
+  counts as needed until the dough's next job starts, even if you start that before the mixing ends.
 - None is handed two jobs in the same minute.
 - Unless your times clash, it's one that the kitchen has, so there's never a third baker.
 
