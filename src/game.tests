@@ -1,4 +1,5 @@
 import random
+import ./chart
 import ./model
 
 const victory = "Six o'clock, and everything is warm!"
@@ -154,4 +155,119 @@ test "typing what each hint says to try wins" {
 
   expect game.say("chart").contains(victory)
   expect game.say("hint") == "Your schedule works. Type next for another night."
+}
+
+// A reply's Clashes row, if it has one, and all that's below the chart.
+fn Game.judge(edit self, line: Str) -> Text {
+  (above, some(below)) = @say(line).cut_text("{chart.legend}\n\n") else panic("there's no chart")
+  (above.lines().filter(row => row.starts_with("Clashes")) + [below]).join("\n")
+}
+
+test "baking before mixing clashes, though the job between has no time" {
+  var game = Game(1)
+  expect game.judge("A1 5:40 A3 5:20") == """
+    Clashes    |  . !   .     .     |
+    ! Too soon: A1 (mix the scones) starts at 5:40. With the steps between, A3 can't
+      start before 6:10.
+    Still to place: A2
+    """
+  expect game.say("hint")
+    .starts_with("Dead end: no working schedule has A1 at 5:40. What follows also moves A3.")
+}
+
+test "two placed jobs are judged across the steps between, to the minute" {
+  var game = Game(3)
+  expect game.judge("B3 5:35") == "No clashes so far. Still to place: A1 A2 A3 B1 B2 C1 C2 C3"
+  expect game.judge("B1 3:45") == """
+    Clashes    |.     .     .     .     .     .     .     . !   .     |
+    ! Spoiled: B1 (mix the focaccia) starts at 3:45. With the steps between, B3
+      can't start after 5:15.
+    Still to place: A1 A2 A3 B2 C1 C2 C3
+    """
+  expect game.judge("B3 5:15") == "No clashes so far. Still to place: A1 A2 A3 B2 C1 C2 C3"
+  expect game.judge("B3 +1") == """
+    Clashes    |.     .     .     .     .     .     !     .     .     |
+    ! Spoiled: B1 (mix the focaccia) starts at 3:45. With the steps between, B3
+      can't start after 5:15.
+    Still to place: A1 A2 A3 B2 C1 C2 C3
+    """
+  expect game.judge("B1 3:55 B3 4:55") == "No clashes so far. Still to place: A1 A2 A3 B2 C1 C2 C3"
+  expect game.judge("B1 +1") == """
+    Clashes    |.     .     .     .     .   ! .     .     .     .     |
+    ! Too soon: B1 (mix the focaccia) starts at 3:56. With the steps between, B3
+      can't start before 4:56.
+    Still to place: A1 A2 A3 B2 C1 C2 C3
+    """
+}
+
+test "a job has to leave time for the steps that follow" {
+  var game = Game(1)
+  expect game.judge("A1 6:00") == """
+    Clashes    |  .     .     .    !|
+    ! Not ready: A1 (mix the scones) starts at 6:00. With the steps that follow, it
+      can't start after 5:10.
+    Still to place: A2 A3
+    """
+  expect game.judge("A1 5:11") == """
+    Clashes    |! .     .     .     |
+    ! Not ready: A1 (mix the scones) starts at 5:11. With the steps that follow, it
+      can't start after 5:10.
+    Still to place: A2 A3
+    """
+  expect game.judge("A1 5:10") == "No clashes so far. Still to place: A2 A3"
+}
+
+test "a job can't be so early that the steps that follow end too long before six" {
+  var game = Game(3)
+  expect game.judge("C1 4:29") == """
+    Clashes    |.     .     .    !.     .     .     .     .     .     |
+    ! Cold by six: C1 (mix the scones) starts at 4:29. With the steps that follow,
+      it can't start before 4:30.
+    Still to place: A1 A2 A3 B1 B2 B3 C2 C3
+    """
+  expect game.judge("C1 4:30") == "No clashes so far. Still to place: A1 A2 A3 B1 B2 B3 C2 C3"
+  expect game.judge("C1 3:40") == """
+    Clashes    |!     .     .     .     .     .     .     .     .     |
+    ! Nobody's in: C1 (mix the scones) starts at 3:40, and the bakers come at 3:45.
+    ! Cold by six: C1 (mix the scones) starts at 3:40. With the steps that follow,
+      it can't start before 4:30.
+    Still to place: A1 A2 A3 B1 B2 B3 C2 C3
+    """
+}
+
+test "a job has to leave time for the steps before it, once the bakers are in" {
+  var game = Game(1)
+  expect game.judge("A3 5:39") == """
+    Clashes    |  .     .  !  .     |
+    ! Too soon: the bakers come at 5:10. With the steps before it, A3 can't start
+      before 5:40.
+    Still to place: A1 A2
+    """
+  expect game.judge("A3 5:05") == """
+    Clashes    |! .     .     !!!!!!|
+    ! Nobody's in: A3 (bake the scones) starts at 5:05, and the bakers come at 5:10.
+    ! Cold by six: after A3 (bake the scones), the limit is 25 min to cool, but it's
+      40 min until opening.
+    Still to place: A1 A2
+    """
+  expect game.judge("A3 5:40") == "No clashes so far. Still to place: A1 A2"
+  expect game.judge("A1 5:10") == "No clashes so far. Still to place: A2"
+  expect game.say("A2 5:25").contains(victory)
+}
+
+test "clashes across jobs with no time are listed by job, before the overlaps" {
+  var game = Game(91)
+  expect game.judge("A2 3:50 C1 4:10 C4 5:05 E2 5:10 B3 5:10") == """
+    Clashes    |  .     . !   .     .     .     .     . ! !!!!    .     .     |
+    ! Too soon: the bakers come at 3:25. With the steps before it, A2 can't start
+      before 4:10.
+    ! Cold by six: A2 (shape the cottage loaf) starts at 3:50. With the steps that
+      follow, it can't start before 3:55.
+    ! Too soon: C1 (line the custard tarts) starts at 4:10. With the steps between,
+      C4 can't start before 5:10.
+    ! Not ready: E2 (twist the pretzels) starts at 5:10. With the steps that follow,
+      it can't start after 5:00.
+    ! Two heats: from 5:10 to 5:20, B3 needs 200 and C4 needs 180.
+    Still to place: A1 A3 B1 B2 C2 C3 D1 D2 D3 E1 E3 E4
+    """
 }
