@@ -60,7 +60,7 @@ spec fn has_no_slack_left(night: Night, plan: [Minute?], schedule: [Minute?]) ->
 
 // `kept` has some of the plan's times, and no working schedule has both those and any of the rest.
 spec fn has_all_that_fit(night: Night, plan: [Minute?], kept: [Minute?], until: Int) -> Bool {
-  solver.keeps(plan, kept) and every job in 0..min(until, plan.size) {
+  rules.keeps(plan, kept) and every job in 0..min(until, plan.size) {
     if kept[job] != plan[job] {
       every schedule: Plan {
         if solver.finishes(night, kept, schedule) { schedule[job] != plan[job] }
@@ -122,7 +122,7 @@ fn diagnose(night: Night, plan: [Minute?], kept: [Minute?]) -> DeadEnd {
   var stuck = copy kept
   stuck[culprit] = plan[culprit]
   for job in jobs_where(night, job => kept[job] is not none) {
-    invariant solver.keeps(plan, stuck) and solver.is_dead_end(night, stuck)
+    invariant rules.keeps(plan, stuck) and solver.is_dead_end(night, stuck)
 
     if not can_finish(night, without(stuck, job)) { stuck[job] = none }
   }
@@ -165,7 +165,7 @@ pub fn hint(night: Night, plan: [Minute?]) -> Hint? {
           and is_to_blame(night, plan, dead_end)
           and names_what_moves(plan, given.schedule, dead_end)
       } else {
-        solver.keeps(given.schedule, plan)
+        rules.keeps(given.schedule, plan)
       }
   }
 

@@ -83,6 +83,11 @@ pub spec fn works(night: Night, plan: [Minute?]) -> Bool {
   breaks_no_rule(night, plan) and every start in plan { start is not none }
 }
 
+pub spec fn keeps(schedule: [Minute?], plan: [Minute?]) -> Bool {
+  schedule.size == plan.size
+    and every job in 0..plan.size { plan[job] is none or schedule[job] == plan[job] }
+}
+
 // Whenever a job of a working schedule runs, the bakers are in and the shop is still shut.
 pub proof fn nothing_is_late(night: Night, plan: [Minute?], job: Size) {
   require works(night, plan), job < plan.size

@@ -11,13 +11,8 @@ import ./rules
 
 part proofs/solver
 
-pub spec fn keeps(schedule: [Minute?], plan: [Minute?]) -> Bool {
-  schedule.size == plan.size
-    and every job in 0..plan.size { plan[job] is none or schedule[job] == plan[job] }
-}
-
 pub spec fn finishes(night: Night, plan: [Minute?], schedule: [Minute?]) -> Bool {
-  rules.works(night, schedule) and keeps(schedule, plan)
+  rules.works(night, schedule) and rules.keeps(schedule, plan)
 }
 
 // No working schedule keeps the plan's times.
