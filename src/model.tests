@@ -4,6 +4,7 @@ import random
 import ./clock { Minute }
 import ./night { Night, Plan }
 import ./puzzles { Puzzle }
+import ./recipes { Dish }
 
 data Usage { bakers: Int = 0, bowls: Int = 0, trays: Int = 0, heat: Int? = none }
 
@@ -41,6 +42,25 @@ pub fn works(night: Night, plan: [Minute?]) -> Bool {
   }
 
   usage.all(used => used.bakers <= 2 and used.bowls <= night.bowls and used.trays <= night.shelves)
+}
+
+// Whether some times fit a recipe and keep the starts that it has. It tries every minute.
+pub fn has_times(dish: Dish, arrival: Minute, starts: [Minute?]) -> Bool {
+  var can_start = List.filled_by(361, minute => minute >= arrival)
+  for index, step in dish.steps() {
+    var can_follow = List.filled(361, false)
+    for start in 0..=360 {
+      if not can_start[start] or (starts[index] is some(given) and given != start) { continue }
+      done = start + step.minutes
+      for next in done + step.wait.least..=min(done + step.wait.most, 360) {
+        can_follow[next] = true
+      }
+    }
+
+    can_start = can_follow
+  }
+
+  can_start[360]
 }
 
 // Moves one job of a schedule by a few minutes, whether or not that works.

@@ -253,6 +253,16 @@ pub fn clashes(night: Night, plan: [Minute?]) -> List<Clash> {
   claim result.is_empty() == rules.breaks_no_rule(night, plan)
   claim every clash in result { is_real(night, plan, clash) }
 
+  // If nothing clashes so far, each order's remaining steps have times that fit its recipe.
+  claim if result.is_empty() and rules.can_be_won(night) {
+    any schedule: Plan { rules.fills_in(night, plan, schedule) }
+  }
+
+  // Nothing clashes if some working schedule keeps all the plan's times.
+  claim every schedule: Plan {
+    if rules.works(night, schedule) and rules.keeps(schedule, plan) { result.is_empty() }
+  }
+
   var found = List<Clash>()
   for job in 0..plan.size { add_mistimings(edit found, night, plan, job) }
 

@@ -1,6 +1,6 @@
 // What makes a schedule work, in the spec's words. None of this runs: it's what the referee is
 // proved against, so it calls none of the referee's helpers, and has its own numbers.
-import ./night { Night }
+import ./night { Night, Plan }
 import ./clock { Minute }
 
 pub const six = 360
@@ -86,6 +86,18 @@ pub spec fn works(night: Night, plan: [Minute?]) -> Bool {
 pub spec fn keeps(schedule: [Minute?], plan: [Minute?]) -> Bool {
   schedule.size == plan.size
     and every job in 0..plan.size { plan[job] is none or schedule[job] == plan[job] }
+}
+
+pub spec fn can_be_won(night: Night) -> Bool {
+  any schedule: Plan { works(night, schedule) }
+}
+
+// The schedule keeps the plan's times, and gives each other job one that fits its order's recipe.
+// The orders may still get in each other's way.
+pub spec fn fills_in(night: Night, plan: [Minute?], schedule: [Minute?]) -> Bool {
+  plan.size == night.jobs.size
+    and keeps(schedule, plan)
+    and every job in 0..plan.size { schedule[job] is not none and is_on_time(night, schedule, job) }
 }
 
 // Whenever a job of a working schedule runs, the bakers are in and the shop is still shut.

@@ -1,8 +1,8 @@
 import random
 import ./chains
 import ./model
-import ./night { Job }
-import ./recipes { Pause, Step, Wait }
+import ./night { Job, Plan }
+import ./recipes { Dish, Pause, Step, Wait }
 import ./samples { at, plan_of }
 
 fn chain_text(night: Night, plan: [Minute?]) -> Text {
@@ -120,4 +120,45 @@ test "the list of nights doesn't promise each its own orders, since a drawn list
   expect Puzzle(18).night == Puzzle(24).night
   expect nights().last()
     == "From night 8 on, four to six orders are drawn, so a list can come up again."
+}
+
+// Times one order back from six, with each wait on a limit or a minute to either side of it.
+fn near_limits(dish: Dish, edit rng: random.Rng) -> List<Minute> {
+  var starts = List<Minute>(), next = 360
+  for step in dish.steps().reversed() {
+    limit = if rng.chance(0.5) { step.wait.least } else { step.wait.most }
+    next -= step.minutes + limit + rng.between(-1, 1)
+    starts.insert(0, next)
+  }
+
+  starts
+}
+
+test "an order has no clashes just when times fit its recipe, and else its card says none do" {
+  dish = each(Dish.all)
+  var rng = random.new(Int(dish)), fitting = 0
+  for _ in 0..200 {
+    starts = near_limits(dish, edit rng)
+    night = Night([dish], starts[0] + rng.between(-2, 1), bowls: 1, shelves: 1)
+    plan: Plan = starts.map(start => if rng.chance(0.5) { some(start) } else { none })
+    if plan.all(start => start is none) or plan.all(start => start is not none) { continue }
+
+    fits = model.has_times(dish, night.arrival, plan)
+    expect verdict(night, plan)[0].starts_with(if fits { "No clashes so far" } else { "! " })
+    expect cards_of(night, plan, [0]).any(line => line.ends_with("(no time fits)")) == not fits
+    if fits { fitting += 1 }
+  }
+
+  expect 30 <= fitting <= 130  // Both answers have to come up.
+}
+
+test "no part of a working schedule is said to clash" {
+  puzzle = Puzzle(each(1..11))
+  var rng = random.new(puzzle.number)
+  schedule = model.odd_schedule(puzzle, edit rng)
+  for _ in 0..50 {
+    share = rng.float()
+    plan = schedule.map(start => if rng.chance(share) { start } else { none })
+    expect not verdict(puzzle.night, plan).any(line => line.starts_with("! "))
+  }
 }
