@@ -10,9 +10,6 @@
 - **Does the oven take time to change heat, or hands to load?** The spec names neither, so no.
 - **May an order list come up twice?** It may: each night from 8 on is drawn by itself, and night 24
   is night 18 again. Dealing all the lists before any repeats would change what each number gives.
-- **Is it a clash when an order's times leave no room for its other jobs?** Not yet. On night 1,
-  `A1 5:40 A3 5:20` bakes before mixing, and `A1 6:00` mixes after opening, yet both get "No clashes
-  so far". The card says "(no time fits)", and `hint` finds the dead end. It could be a clash at once.
 - **Must a hint's chain reach the opening?** No. It may stop at a job that the player placed, which
   could have slack of its own, or rarely in a circle (night 91, `A2 3:56`), which doesn't show what
   holds the circle there. It could instead go on to 6:00 wherever that's possible.
@@ -26,6 +23,9 @@
 6. A hint never leads me into a dead end, and its chain really has no slack.
 7. A dead end that a hint reports is real, and the hint names each of my times that it gives up.
 8. I'm told that I've won when my schedule works, and never otherwise.
+9. If a card says "(no time fits)", a clash says why. After "No clashes so far", each order's
+   remaining steps have times that fit its recipe.
+10. I'm never told of a clash if some working schedule keeps all my times.
 
 ## Other rules
 - A job that ends at 4:10 and one that starts at 4:10 don't overlap.
@@ -34,6 +34,14 @@
   3:20, so that the chart fits in 80 columns. Starting a job before they come is a clash.
 - Jobs that overlap before the bakers come or after 6:00 clash like any others. The chart doesn't
   reach there, so it only has a mark in its first or last column.
+- An order's times are also judged across its jobs that have no time yet: from the bakers' arrival
+  to its first placed job, from each placed job to the next, and from the last to the opening. Each
+  such job counts for its minutes, and each wait for its least or its most. Other orders play no
+  part, and a job that's exactly on the limit doesn't clash.
+- A job that starts before the bakers come gets "Nobody's in" in place of a clash with the steps
+  before it. Mistimed jobs are listed in order, each one's start before what follows it.
+- A clash across jobs with no time puts one `!` where the job that "can't start" starts, or in the
+  nearest column of the chart.
 - Until a dough's next job has a time, its bowl counts as taken for the shortest wait.
 - A move that clashes is made and explained. A line with a mistake in it changes nothing.
 - A card's times in brackets go only by that order's recipe and its other times.

@@ -99,7 +99,7 @@ spec fn leads_to(night: Night, schedule: [Minute?], link: Link, next: Size?) -> 
       and other < night.jobs.size
       and span.from == time_of(schedule, other)
       and hands_over(night, schedule, link.job, shortage, other)
-    :before_arrival(_) => false
+    :before_arrival(_) | :misfit(_, _, _) => false
   }
 }
 
@@ -149,9 +149,9 @@ pub fn tighten(night: Night, plan: [Minute?], take schedule: Plan) -> Plan {
 
 // A chain reads best when it follows its recipe, and worst when it runs back in time.
 table awkwardness(clash: Clash) -> Int {
-  :short_wait(_, _)                      => 0
-  :overlap(_, _, _)                      => 1
-  :long_wait(_, _) or :before_arrival(_) => 2
+  :short_wait(_, _) => 0
+  :overlap(_, _, _) => 1
+  :long_wait(_, _) or :before_arrival(_) or :misfit(_, _, _) => 2
 }
 
 fn link_from(night: Night, schedule: [Minute?], job: Size) -> Link {
@@ -183,6 +183,7 @@ fn Link.pushes(self, night: Night, schedule: [Minute?]) -> Size? {
         else panic("a new overlap begins when some job starts")
     }
     :before_arrival(_) => panic("a delay can't make a job too early")
+    :misfit(_, _, _) => panic("a working schedule is complete")
   }
 }
 

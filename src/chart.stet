@@ -131,6 +131,10 @@ fn heat_line(night: Night, plan: [Minute?]) -> Text {
 fn clash_span(night: Night, plan: [Minute?], clash: Clash) -> Span {
   match clash {
     :before_arrival(_) => Span { from: night.arrival, until: night.arrival }
+    :misfit(job, _, _) => {
+      start = plan[job] else panic("a job that doesn't fit has a time")
+      Span { from: start, until: start }
+    }
     :overlap(_, _, span) => span
     :short_wait(job, waited) | :long_wait(job, waited) => {
       over = referee.wait_end(night, plan, job) else panic("a wait that clashes has an end")

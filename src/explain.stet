@@ -3,7 +3,7 @@ import ./chains { Link }
 import ./clock { Minute, format }
 import ./hints { DeadEnd }
 import ./night { Night }
-import ./referee { Clash, Shortage }
+import ./referee { Clash, Misfit, Shortage }
 
 // Joins words as in "a, b and c".
 pub fn listing(words: [Text]) -> Text {
@@ -53,6 +53,30 @@ fn long_wait(night: Night, plan: [Minute?], job: Size, waited: Int) -> Text {
   "Spoiled: {facts} {next} leaves it for {waited} min, until {format(start_of(plan, job + 1))}."
 }
 
+fn starts_at(night: Night, plan: [Minute?], job: Size) -> Text {
+  "{job_name(night, job)} starts at {format(start_of(plan, job))}"
+}
+
+fn misfit(night: Night, plan: [Minute?], job: Size, why: Misfit, limit: Int) -> Text {
+  label = night.jobs[job].label
+  too_soon = "can't start before {format(limit)}"
+  too_late = "can't start after {format(limit)}"
+  match why {
+    :soon_after_arrival => {
+      facts = "the bakers come at {format(night.arrival)}"
+      "Too soon: {facts}. With the steps before it, {label} {too_soon}."
+    }
+    :soon_after(earlier) =>
+      "Too soon: {starts_at(night, plan, earlier)}. With the steps between, {label} {too_soon}."
+    :long_after(earlier) =>
+      "Spoiled: {starts_at(night, plan, earlier)}. With the steps between, {label} {too_late}."
+    :near_opening =>
+      "Not ready: {starts_at(night, plan, job)}. With the steps that follow, it {too_late}."
+    :long_before_opening =>
+      "Cold by six: {starts_at(night, plan, job)}. With the steps that follow, it {too_soon}."
+  }
+}
+
 fn tray(night: Night, job: Size) -> Text {
   :oven(heat) = night.jobs[job].step.need else panic("only baking takes a shelf")
   "{night.jobs[job].label} needs {heat}"
@@ -70,11 +94,11 @@ fn overlap(night: Night, shortage: Shortage, jobs: [Size], during: Str) -> Text 
 pub fn clash(night: Night, plan: [Minute?], found: Clash) -> Text {
   match found {
     :before_arrival(job) => {
-      facts = "{job_name(night, job)} starts at {format(start_of(plan, job))}"
-      "Nobody's in: {facts}, and the bakers come at {format(night.arrival)}."
+      "Nobody's in: {starts_at(night, plan, job)}, and the bakers come at {format(night.arrival)}."
     }
     :short_wait(job, _) => short_wait(night, plan, job)
     :long_wait(job, waited) => long_wait(night, plan, job, waited)
+    :misfit(job, why, limit) => misfit(night, plan, job, why, limit)
     :overlap(shortage, jobs, span) => {
       overlap(night, shortage, jobs, "from {format(span.from)} to {format(span.until)}")
     }
@@ -96,6 +120,7 @@ pub fn link(night: Night, held: Link) -> Text {
     :overlap(:too_few(resource), _, _) => "{work}, and frees a {resource.name} just in time for"
     :overlap(:two_heats, _, _) => "{work}, and comes out just in time to change the heat for"
     :before_arrival(_) => panic("a delay can't make a job too early")
+    :misfit(_, _, _) => panic("a working schedule is complete")
   }
 }
 

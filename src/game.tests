@@ -16,8 +16,9 @@ test "a night is won only when every job has a time and nothing clashes" {
 
 test "a working schedule wins, though it isn't the game's own" {
   var game = Game(4)
-  expect game.say("B1 4:00 A1 4:10 B2 4:35 C1 4:36 A2 4:50 D1 4:51 D2 5:06 C2 5:16")
-    .contains("No clashes")
+  expect game.say("B1 4:00 A1 4:10 B2 4:35 A2 4:50 D1 4:51 D2 5:06").contains("No clashes")
+  expect game.say("C1 4:36 C2 5:16")
+    .contains("! Not ready: C2 (dimple the focaccia) starts at 5:16.")
   expect game.say("B3 5:07 D3 5:16 A3 5:35").contains("Two heats")
   expect game.say("D1 4:50 D2 5:05 D3 5:15 C1 4:35 C2 5:15 C3 5:35 B4 5:44").contains(victory)
   expect game.board.plan != game.board.puzzle.answer
@@ -64,7 +65,7 @@ test "the news of a win follows the board, through undo and a change of night" {
   expect not game.say("clear A2").contains(victory)
 }
 
-test "three jobs at six clash, though no recipe's limit is broken yet" {
+test "three jobs at six are short of a baker, though that's off the chart" {
   var game = Game(3)
   reply = game.say("A1 6:00 B1 6:00 C1 6:00")
   expect reply.contains("! No baker: from 6:00 to 6:10, A1, B1 and C1 each need one")

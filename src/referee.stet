@@ -1,6 +1,6 @@
 // Finds everything that's wrong with a plan, whether or not it's complete.
 import ./clock { Minute, opening }
-import ./night { Night, Plan, bakers }
+import ./night { Job, Night, Plan, bakers }
 import ./rules
 
 pub type Resource = baker | bowl | shelf
@@ -10,10 +10,20 @@ pub data Span { from: Int, until: Int }
 
 pub type Shortage = too_few(Resource) | two_heats
 
+// Why a job's time doesn't fit, once its order's jobs that have no time yet are counted.
+pub type Misfit =
+  | soon_after_arrival
+  | soon_after(earlier: Size)
+  | long_after(earlier: Size)
+  | near_opening
+  | long_before_opening
+
 pub type Clash =
   | before_arrival(job: Size)
   | short_wait(job: Size, waited: Int)  // negative if what follows doesn't even let the job end
   | long_wait(job: Size, waited: Int)
+  // the limit is the start time that it has overstepped
+  | misfit(job: Size, why: Misfit, limit: Int)
   | overlap(shortage: Shortage, jobs: List<Size>, span: Span)
 
 pub fn Resource.supply(self, night: Night) -> Size {
@@ -115,6 +125,33 @@ spec fn has_waited(night: Night, plan: [Minute?], job: Size, waited: Int) -> Boo
     and start + night.jobs[job].step.minutes + waited == over
 }
 
+spec fn is_misfit(night: Night, plan: [Minute?], job: Size, why: Misfit, limit: Int) -> Bool {
+  if not (job < plan.size == night.jobs.size) { return false }
+  start = plan[job] else return false
+  first = rules.first_open(night, plan, job)
+  last = rules.last_open(night, plan, job)
+  match why {
+    :soon_after_arrival => rules.is_first_step(night, first)
+      and night.arrival <= start < limit == night.arrival + rules.least_time(night, first, job)
+    :soon_after(earlier) | :long_after(earlier) => earlier + 1 < job
+      and rules.last_open(night, plan, earlier) == job - 1
+      and not rules.is_first_step(night, job)
+      and plan[earlier] is some(from)
+      and if why is :soon_after(_) {
+        start < limit == from + rules.least_time(night, earlier, job)
+      } else {
+        start > limit == from + rules.most_time(night, earlier, job)
+      }
+    :near_opening | :long_before_opening => last > job
+      and rules.is_last_step(night, last)
+      and if why is :near_opening {
+        start > limit == rules.six - rules.least_time(night, job, last + 1)
+      } else {
+        start < limit == rules.six - rules.most_time(night, job, last + 1)
+      }
+  }
+}
+
 // All that a clash says is so: the rule that's broken, by which jobs, and in which minutes.
 pub spec fn is_real(night: Night, plan: [Minute?], clash: Clash) -> Bool {
   match clash {
@@ -123,6 +160,7 @@ pub spec fn is_real(night: Night, plan: [Minute?], clash: Clash) -> Bool {
       has_waited(night, plan, job, waited) and waited < night.jobs[job].step.wait.least
     :long_wait(job, waited) =>
       has_waited(night, plan, job, waited) and waited > night.jobs[job].step.wait.most
+    :misfit(job, why, limit) => is_misfit(night, plan, job, why, limit)
     :overlap(shortage, jobs, span) => span.from < span.until
       and every minute in span.from..span.until { is_overlap(night, plan, shortage, jobs, minute) }
   }
@@ -210,15 +248,66 @@ fn add_overlaps(edit found: List<Clash>, night: Night, plan: [Minute?], minute: 
   add_mixed_heats(edit found, night, plan, minute)
 }
 
+fn least_time(jobs: [Job]) -> Int { jobs.sum(job => job.step.minutes + job.step.wait.least) }
+
+fn most_time(jobs: [Job]) -> Int { jobs.sum(job => job.step.minutes + job.step.wait.most) }
+
+// Judges an order's first placed job by the steps before it. Any other is judged from the one
+// before.
+fn misfit_before(night: Night, plan: [Minute?], job: Size, start: Minute) -> Clash? {
+  require job < plan.size == night.jobs.size, plan[job] == start, start >= night.arrival
+  claim (result is none) == rules.has_room_before(night, plan, job)
+  claim if result is some(clash) { is_real(night, plan, clash) }
+
+  var first = job
+  while first > 0 and not night.is_last(first - 1) {
+    first -= 1
+    if plan[first] is not none { return none }
+  }
+
+  earliest = night.arrival + least_time(night.jobs[first..job])
+  if start < earliest { :misfit(job, :soon_after_arrival, earliest) } else { none }
+}
+
+// Judges the time from a job, across the unplaced ones after it, to a placed one or the opening.
+fn misfit_after(night: Night, plan: [Minute?], job: Size, start: Minute) -> Clash? {
+  require job < plan.size == night.jobs.size, plan[job] == start, wait_end(night, plan, job) is none
+  claim (result is none) == rules.has_room_after(night, plan, job)
+  claim if result is some(clash) { is_real(night, plan, clash) }
+
+  var last = job
+  while wait_end(night, plan, last) is none { last += 1 }
+
+  least = least_time(night.jobs[job..=last])
+  most = most_time(night.jobs[job..=last])
+  if night.is_last(last) {
+    if start > opening - least { return :misfit(job, :near_opening, opening - least) }
+    if start < opening - most { return :misfit(job, :long_before_opening, opening - most) }
+  } else if plan[last + 1] is some(next) {
+    if next < start + least { return :misfit(last + 1, :soon_after(job), start + least) }
+    if next > start + most { return :misfit(last + 1, :long_after(job), start + most) }
+  }
+
+  none
+}
+
 fn add_mistimings(edit found: List<Clash>, night: Night, plan: [Minute?], job: Size) {
   require job < plan.size == night.jobs.size
-  claim found.is_empty() == ((old found).is_empty() and rules.is_on_time(night, plan, job))
+  claim found.is_empty() == ((old found).is_empty() and rules.is_well_timed(night, plan, job))
   claim if are_real(night, plan, old found) { are_real(night, plan, found) }
 
   start = plan[job] else return
-  if start < night.arrival { found.push(:before_arrival(job)) }
+  if start < night.arrival {
+    found.push(:before_arrival(job))
+  } else if misfit_before(night, plan, job, start) is some(clash) {
+    found.push(clash)
+  }
 
-  over = wait_end(night, plan, job) else return
+  over = wait_end(night, plan, job) else {
+    if misfit_after(night, plan, job, start) is some(clash) { found.push(clash) }
+    return
+  }
+
   step = night.jobs[job].step
   waited = over - (start + step.minutes)
   if waited < step.wait.least { found.push(:short_wait(job, waited)) }
@@ -267,7 +356,7 @@ pub fn clashes(night: Night, plan: [Minute?]) -> List<Clash> {
   for job in 0..plan.size { add_mistimings(edit found, night, plan, job) }
 
   spec is_punctual = found.is_empty()
-  prove is_punctual == every job in 0..plan.size { rules.is_on_time(night, plan, job) }
+  prove is_punctual == every job in 0..plan.size { rules.is_well_timed(night, plan, job) }
   end = all_clear(night, plan)
   for minute in 0..end {
     invariant found.is_empty()

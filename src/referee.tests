@@ -18,15 +18,18 @@ test "a plan with a gap has no clash, but isn't accepted" {
 
 test "a minute outside any limit is a clash" {
   night = scones(1)
-  expect clashes(night, plan_of("4:29 - -")) == [:before_arrival(0)]
+  expect clashes(night, plan_of("4:29 - -"))
+    == [:before_arrival(0), :misfit(0, :long_before_opening, at("4:30"))]
   expect clashes(night, plan_of("5:00 5:14 -")) == [:short_wait(0, 4)]
-  expect clashes(night, plan_of("5:00 5:26 -")) == [:long_wait(0, 16)]
+  expect clashes(night, plan_of("5:00 5:26 -"))
+    == [:long_wait(0, 16), :misfit(1, :near_opening, at("5:25"))]
   expect clashes(night, plan_of("- - 5:41")) == [:short_wait(2, 4)]
   expect clashes(night, plan_of("- - 5:19")) == [:long_wait(2, 26)]
 }
 
 test "steps out of order, and baking after six, are clashes" {
-  expect clashes(scones(1), plan_of("5:00 4:40 -")) == [:short_wait(0, -30)]
+  expect clashes(scones(1), plan_of("5:00 4:40 -"))
+    == [:short_wait(0, -30), :misfit(1, :long_before_opening, at("4:55"))]
   expect clashes(scones(1), plan_of("- - 6:00")) == [:short_wait(2, -15)]
 }
 
@@ -39,8 +42,10 @@ test "two bakers can do two jobs at once, but not three" {
 test "a bowl is in use until its dough's next job, or for the shortest wait" {
   night = scones(2, bowls: 1)
   expect clashes(night, plan_of("4:30 - - 4:45 - -")) == []
-  expect clashes(night, plan_of("4:30 4:50 - 4:45 - -"))
-    == [:overlap(:too_few(:bowl), [0, 3], span("4:45", "4:50"))]
+  expect clashes(night, plan_of("4:30 4:50 - 4:45 - -")) == [
+    :misfit(1, :long_before_opening, at("4:55")),
+    :overlap(:too_few(:bowl), [0, 3], span("4:45", "4:50")),
+  ]
 }
 
 test "trays share the oven while there are shelves" {
@@ -58,8 +63,15 @@ test "trays at different heats can follow each other, but not share" {
 }
 
 test "an overlap is found, and timed in full, even after six" {
-  expect clashes(scones(3), plan_of("- 6:00 - - 6:00 - - 5:50 -"))
-    == [:overlap(:too_few(:baker), [1, 4, 7], Span { from: 360, until: 365 })]
-  expect clashes(scones(2, bowls: 1), plan_of("5:55 - - 5:55 - -"))
-    == [:overlap(:too_few(:bowl), [0, 3], Span { from: 355, until: 370 })]
+  expect clashes(scones(3), plan_of("- 6:00 - - 6:00 - - 5:50 -")) == [
+    :misfit(1, :near_opening, at("5:25")),
+    :misfit(4, :near_opening, at("5:25")),
+    :misfit(7, :near_opening, at("5:25")),
+    :overlap(:too_few(:baker), [1, 4, 7], Span { from: 360, until: 365 }),
+  ]
+  expect clashes(scones(2, bowls: 1), plan_of("5:55 - - 5:55 - -")) == [
+    :misfit(0, :near_opening, at("5:10")),
+    :misfit(3, :near_opening, at("5:10")),
+    :overlap(:too_few(:bowl), [0, 3], Span { from: 355, until: 370 }),
+  ]
 }
