@@ -350,6 +350,8 @@ pub fn clashes(night: Night, plan: [Minute?]) -> List<Clash> {
   // Nothing clashes if some working schedule keeps all the plan's times.
   claim every schedule: Plan {
     if rules.works(night, schedule) and rules.keeps(schedule, plan) { result.is_empty() }
+  } by {
+    rules.kept_times_break_no_rule(night, plan, schedule)
   }
 
   var found = List<Clash>()

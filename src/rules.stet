@@ -3,6 +3,8 @@
 import ./night { Night, Plan }
 import ./clock { Minute }
 
+part proofs/rules
+
 pub const six = 360
 pub const two_bakers = 2
 
