@@ -345,6 +345,8 @@ pub fn clashes(night: Night, plan: [Minute?]) -> List<Clash> {
   // If nothing clashes so far, each order's remaining steps have times that fit its recipe.
   claim if result.is_empty() and rules.can_be_won(night) {
     any schedule: Plan { rules.fills_in(night, plan, schedule) }
+  } by {
+    rules.open_jobs_have_times(night, plan)
   }
 
   // Nothing clashes if some working schedule keeps all the plan's times.
