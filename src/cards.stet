@@ -2,7 +2,11 @@
 import ./clock { Minute }
 import ./night { Night, letter }
 import ./recipes { Need }
+import ./referee
+import ./rules
 import ./solver
+
+const no_time_fits = "(no time fits)"
 
 fn need_text(need: Need) -> Text {
   match need {
@@ -13,8 +17,15 @@ fn need_text(need: Need) -> Text {
 }
 
 fn start_text(night: Night, plan: [Minute?], job: Size) -> Text {
+  require job < plan.size == night.jobs.size
+
+  // A card never says that no time fits while nothing clashes.
+  claim if result == no_time_fits and rules.can_be_won(night) {
+    not referee.clashes(night, plan).is_empty()
+  }
+
   if plan[job] is some(start) { return "at {clock.format(start)}" }
-  (earliest, latest) = solver.window(night, plan, job) else return "(no time fits)"
+  (earliest, latest) = solver.window(night, plan, job) else return no_time_fits
   if earliest == latest { return "(only {clock.format(latest)})" }
   "({clock.format(earliest)} to {clock.format(latest)})"
 }

@@ -149,6 +149,12 @@ pub spec fn works(night: Night, plan: [Minute?]) -> Bool {
   breaks_no_rule(night, plan) and every start in plan { start is not none }
 }
 
+// The rules about open jobs have no say in which schedules work.
+pub proof fn complete_plans_have_room(night: Night, plan: [Minute?], job: Size) {
+  require job < plan.size == night.jobs.size, every start in plan { start is not none }
+  claim has_room_before(night, plan, job) and has_room_after(night, plan, job)
+}
+
 pub spec fn keeps(schedule: [Minute?], plan: [Minute?]) -> Bool {
   schedule.size == plan.size
     and every job in 0..plan.size { plan[job] is none or schedule[job] == plan[job] }

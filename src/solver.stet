@@ -44,7 +44,7 @@ fn wait_end(night: Night, job: Size) -> (Size, Int) {
 // What one job's recipe and its time in the plan demand.
 fn job_gaps(night: Night, plan: [Minute?], job: Size) -> List<Gap> {
   claim every schedule: Plan {
-    if finishes(night, plan, schedule) {
+    if rules.fills_in(night, plan, schedule) {
       every gap in result { gap.holds(schedule) }
     }
   }
@@ -63,13 +63,13 @@ fn job_gaps(night: Night, plan: [Minute?], job: Size) -> List<Gap> {
 // What the recipes and the plan's times demand, or none if they contradict each other.
 fn recipe_gaps(night: Night, plan: [Minute?]) -> Gaps? {
   claim every schedule: Plan {
-    if finishes(night, plan, schedule) { result is some(gaps) and gaps.allows(schedule) }
+    if rules.fills_in(night, plan, schedule) { result is some(gaps) and gaps.allows(schedule) }
   }
 
   var gaps = Gaps(night.jobs.size + 1)
   for job in 0..plan.size {
     invariant every schedule: Plan {
-      if finishes(night, plan, schedule) { gaps.allows(schedule) }
+      if rules.fills_in(night, plan, schedule) { gaps.allows(schedule) }
     }
 
     for gap in job_gaps(night, plan, job) {
@@ -82,9 +82,10 @@ fn recipe_gaps(night: Night, plan: [Minute?]) -> Gaps? {
 
 // The earliest and latest that a job could start, going only by the rest of its own order.
 pub fn window(night: Night, plan: [Minute?], job: Size) -> (Minute, Minute)? {
-  // It never steers the player away from a time that would have worked.
+  // It never steers the player away from a time that would have worked, or that just fits the
+  // recipes.
   claim every schedule: Plan {
-    if finishes(night, plan, schedule) {
+    if finishes(night, plan, schedule) or rules.fills_in(night, plan, schedule) {
       result is some((earliest, latest)) and earliest <= time_of(schedule, job) <= latest
     }
   }
@@ -95,7 +96,7 @@ pub fn window(night: Night, plan: [Minute?], job: Size) -> (Minute, Minute)? {
   }
 
   prove every schedule: Plan {
-    if finishes(night, plan, schedule) { finishes(night, own, schedule) }
+    if rules.fills_in(night, plan, schedule) { rules.fills_in(night, own, schedule) }
   }
 
   gaps = try recipe_gaps(night, own)
