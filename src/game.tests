@@ -272,3 +272,31 @@ test "clashes across jobs with no time are listed by job, before the overlaps" {
     Still to place: A1 A3 B1 B2 C2 C3 D1 D2 D3 E1 E3 E4
     """
 }
+
+test "a dough keeps its bowl until its mixing ends, though its next job is put sooner" {
+  var game = Game(2)
+  expect game.judge("A1 5:10 A2 5:00 B1 5:10") == """
+    Clashes    |  !!!!!!!!!!  .     .     |
+    ! Too soon: A1 (mix the muffins) ends at 5:25. A2 can't start before 5:25.
+    ! No bowl: from 5:10 to 5:25, A1 and B1 each need one, and the kitchen has 1.
+    Still to place: A3 B2 B3
+    """
+  expect game.say("chart").contains("""
+    Bowl 1     |  .   A1====  .     .     |
+    No bowl!   |  .   B1==~~  .     .     |
+    """)
+  expect game.judge("A2 5:15 B1 5:20") == """
+    Clashes    |  .     !!!!  .     .     |
+    ! Too soon: A1 (mix the muffins) ends at 5:25. A2 can't start before 5:25.
+    ! Not ready: B1 (mix the scones) starts at 5:20. With the steps that follow, it
+      can't start after 5:10.
+    ! No baker: from 5:20 to 5:25, A1, A2 and B1 each need one, and the kitchen has
+      2.
+    ! No bowl: from 5:20 to 5:25, A1 and B1 each need one, and the kitchen has 1.
+    Still to place: A3 B2 B3
+    """
+  expect game.say("chart").contains("""
+    Bowl 1     |  .   A1====  .     .     |
+    No bowl!   |  .     . B1==~~    .     |
+    """)
+}
