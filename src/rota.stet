@@ -161,3 +161,17 @@ pub fn bookings(night: Night, plan: [Minute?], resource: Resource) -> List<Booki
 
   booked
 }
+
+// A dough has a bowl in every minute of its mixing, or there's a "No bowl" clash that names it.
+pub proof fn mixing_has_a_bowl(night: Night, plan: [Minute?], job: Size, minute: Int) {
+  require job < plan.size == night.jobs.size,
+    night.jobs[job].step.need is :bowl,
+    rules.is_under_way(night, plan, job, minute)
+  claim any booking in bookings(night, plan, :bowl) {
+    booking.job == job
+      and booking.span.from <= minute < booking.span.until
+      and booking.unit < night.bowls
+  } or any clash in referee.clashes(night, plan) {
+    clash is :overlap(:too_few(:bowl), jobs, _) and jobs.has(job)
+  }
+}

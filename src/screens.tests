@@ -162,3 +162,22 @@ test "no part of a working schedule is said to clash" {
     expect not verdict(puzzle.night, plan).any(line => line.starts_with("! "))
   }
 }
+
+test "whatever the times, all of a mixing is drawn in a bowl, or the verdict says there's none" {
+  night = Night([:muffins, :scones, :focaccia], at("4:00"), bowls: each(1, 2), shelves: 1)
+  var rng = random.new(night.bowls), short = 0
+  for _ in 0..100 {
+    plan: Plan = night.jobs.map(_ => some(Minute(at("4:30") + 5 * rng.below(12))))
+    lines = progress(night, plan)
+    for job in night.jobs.filter(job => job.step.need is :bowl) {
+      mixing = job.label.pad_end(job.step.minutes * 2 / 5, '=')
+      if lines.any(line => line.starts_with("Bowl") and line.contains(mixing)) { continue }
+
+      expect lines.any(line => line.starts_with("No bowl!") and line.contains(mixing))
+      expect lines.any(line => line.starts_with("! No bowl:") and line.contains(job.label))
+      short += 1
+    }
+  }
+
+  expect 5 <= short <= 200  // Both answers have to come up.
+}
