@@ -3,9 +3,6 @@
 ## Open questions about the spec
 - **Who picks the baker?** The spec has the player assign only start times. So either baker can do
   any job, and the program hands out bakers, bowls and shelves.
-- **How long is a bowl in use?** From the start of the mixing until that dough's next job starts.
-  If that's put too soon, the bowl is freed too soon: on night 2, `A1 5:10 A2 5:00 B1 5:10` gets
-  "Too soon" but no "No bowl". It could instead be held at least until the mixing ends.
 - **What is "warm at six"?** An order's last wait ends at 6:00, and has limits like any other.
 - **Does the oven take time to change heat, or hands to load?** The spec names neither, so no.
 - **May an order list come up twice?** It may: each night from 8 on is drawn by itself, and night 24
@@ -26,6 +23,7 @@
 9. If a card says "(no time fits)", a clash says why. After "No clashes so far", each order's
    remaining steps have times that fit its recipe.
 10. I'm never told of a clash if some working schedule keeps all my times.
+11. A dough has a bowl in every minute of its mixing, or I'm told "No bowl".
 
 ## Other rules
 - A job that ends at 4:10 and one that starts at 4:10 don't overlap.
@@ -42,6 +40,8 @@
   before it. Mistimed jobs are listed in order, each one's start before what follows it.
 - A clash across jobs with no time puts one `!` where the job that "can't start" starts, or in the
   nearest column of the chart.
+- A dough keeps its bowl from the start of its mixing until its next job starts, and at least until
+  the mixing ends.
 - Until a dough's next job has a time, its bowl counts as taken for the shortest wait.
 - A move that clashes is made and explained. A line with a mistake in it changes nothing.
 - A card's times in brackets go only by that order's recipe and its other times.

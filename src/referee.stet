@@ -52,7 +52,10 @@ pub fn holding(night: Night, plan: [Minute?], job: Size, resource: Resource) -> 
   done = from + step.minutes
   match (resource, step.need) {
     (:baker, :hands | :bowl) | (:shelf, :oven(_)) => Span { from, until: done }
-    (:bowl, :bowl) => Span { from, until: wait_end(night, plan, job) else (done + step.wait.least) }
+    (:bowl, :bowl) => {
+      emptied = wait_end(night, plan, job) else (done + step.wait.least)
+      Span { from, until: max(done, emptied) }
+    }
     else => none
   }
 }

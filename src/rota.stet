@@ -171,7 +171,8 @@ pub proof fn mixing_has_a_bowl(night: Night, plan: [Minute?], job: Size, minute:
     booking.job == job
       and booking.span.from <= minute < booking.span.until
       and booking.unit < night.bowls
-  } or any clash in referee.clashes(night, plan) {
-    clash is :overlap(:too_few(:bowl), jobs, _) and jobs.has(job)
   }
+    or any clash in referee.clashes(night, plan) {
+      clash is :overlap(:too_few(:bowl), jobs, _) and jobs.has(job)
+    }
 }

@@ -101,12 +101,13 @@ pub spec fn is_in_oven(night: Night, plan: [Minute?], job: Int, minute: Int) -> 
   night.jobs[job].step.need is :oven(_) and is_under_way(night, plan, job, minute)
 }
 
-// While the next job has no time, the dough is taken to stay for its shortest wait.
+// While the next job has no time, the dough is taken to stay for its shortest wait. It stays until
+// its mixing ends, even if the next job is put sooner.
 pub spec fn is_in_bowl(night: Night, plan: [Minute?], job: Int, minute: Int) -> Bool {
   start = plan[job] else return false
   step = night.jobs[job].step
   emptied = wait_ends(night, plan, job) else (start + step.minutes + step.wait.least)
-  step.need is :bowl and start <= minute < emptied
+  step.need is :bowl and start <= minute < max(emptied, start + step.minutes)
 }
 
 pub spec fn has_enough_bakers(night: Night, plan: [Minute?], minute: Int) -> Bool {
