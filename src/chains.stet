@@ -38,10 +38,13 @@ pub spec fn is_tight(night: Night, plan: [Minute?], schedule: [Minute?]) -> Bool
   }
 }
 
-// Starting the link's job a minute later would break a rule, in just the way that the link says.
+// Starting the link's job a minute later would break a rule, in just the way that the link says. A
+// mixing that ran into its own next step would keep its bowl longer too, but the bowl isn't blamed.
 spec fn is_held(night: Night, schedule: [Minute?], link: Link) -> Bool {
+  later = a_minute_later(schedule, link.job)
   has_no_slack(night, schedule, link.job)
-    and referee.is_real(night, a_minute_later(schedule, link.job), link.clash)
+    and referee.is_real(night, later, link.clash)
+    and if referee.is_cut_short(night, later, link.job) { link.clash is :short_wait(_, _) }
 }
 
 spec fn end_of(night: Night, schedule: [Minute?], job: Int) -> Int {

@@ -128,6 +128,13 @@ spec fn has_waited(night: Night, plan: [Minute?], job: Size, waited: Int) -> Boo
     and start + night.jobs[job].step.minutes + waited == over
 }
 
+pub spec fn is_cut_short(night: Night, plan: [Minute?], job: Int) -> Bool {
+  step = night.jobs[job].step
+  plan[job] is some(start)
+    and rules.wait_ends(night, plan, job) is some(over)
+    and over < start + step.minutes + step.wait.least
+}
+
 spec fn is_misfit(night: Night, plan: [Minute?], job: Size, why: Misfit, limit: Int) -> Bool {
   if not (job < plan.size == night.jobs.size) { return false }
   start = plan[job] else return false
@@ -173,6 +180,17 @@ spec fn are_real(night: Night, plan: [Minute?], found: [Clash]) -> Bool {
   plan.size == night.jobs.size and every clash in found { is_real(night, plan, clash) }
 }
 
+pub spec fn has_short_wait(found: [Clash], job: Int) -> Bool {
+  any clash in found { clash is :short_wait(named, _) and named == job }
+}
+
+// Nothing that was reported before has been lost.
+spec fn says_as_much(found: [Clash], before: [Clash]) -> Bool {
+  every job: Int {
+    if has_short_wait(before, job) { has_short_wait(found, job) }
+  }
+}
+
 fn holders(night: Night, plan: [Minute?], resource: Resource, minute: Int) -> List<Size> {
   require plan.size == night.jobs.size
   claim result.size
@@ -191,7 +209,7 @@ fn holders(night: Night, plan: [Minute?], resource: Resource, minute: Int) -> Li
 
 // Records a minute's overlap, as part of the minute before's if that had the same jobs.
 fn add_overlap(edit found: List<Clash>, shortage: Shortage, jobs: [Size], minute: Size) {
-  claim not found.is_empty()
+  claim not found.is_empty() and says_as_much(found, old found)
   claim every night: Night {
     every plan: Plan {
       if are_real(night, plan, old found) and is_overlap(night, plan, shortage, jobs, minute) {
@@ -222,6 +240,7 @@ fn add_crowding(
   require plan.size == night.jobs.size
   claim found.is_empty() == ((old found).is_empty() and has_enough(night, plan, resource, minute))
   claim if are_real(night, plan, old found) { are_real(night, plan, found) }
+  claim says_as_much(found, old found)
 
   jobs = holders(night, plan, resource, minute)
   if jobs.size > resource.supply(night) {
@@ -233,6 +252,7 @@ fn add_mixed_heats(edit found: List<Clash>, night: Night, plan: [Minute?], minut
   require plan.size == night.jobs.size
   claim found.is_empty() == ((old found).is_empty() and rules.has_one_heat(night, plan, minute))
   claim if are_real(night, plan, old found) { are_real(night, plan, found) }
+  claim says_as_much(found, old found)
 
   trays = holders(night, plan, :shelf, minute)
   if trays.any(tray => night.jobs[tray].step.need != night.jobs[trays[0]].step.need) {
@@ -244,6 +264,7 @@ fn add_overlaps(edit found: List<Clash>, night: Night, plan: [Minute?], minute: 
   require plan.size == night.jobs.size
   claim found.is_empty() == ((old found).is_empty() and rules.kitchen_copes(night, plan, minute))
   claim if are_real(night, plan, old found) { are_real(night, plan, found) }
+  claim says_as_much(found, old found)
 
   add_crowding(edit found, night, plan, :baker, minute)
   add_crowding(edit found, night, plan, :bowl, minute)
@@ -298,6 +319,8 @@ fn add_mistimings(edit found: List<Clash>, night: Night, plan: [Minute?], job: S
   require job < plan.size == night.jobs.size
   claim found.is_empty() == ((old found).is_empty() and rules.is_well_timed(night, plan, job))
   claim if are_real(night, plan, old found) { are_real(night, plan, found) }
+  claim says_as_much(found, old found)
+  claim if is_cut_short(night, plan, job) { has_short_wait(found, job) }
 
   start = plan[job] else return
   if start < night.arrival {
@@ -344,6 +367,9 @@ pub fn clashes(night: Night, plan: [Minute?]) -> List<Clash> {
   require plan.size == night.jobs.size
   claim result.is_empty() == rules.breaks_no_rule(night, plan)
   claim every clash in result { is_real(night, plan, clash) }
+  claim every job in 0..plan.size {
+    if is_cut_short(night, plan, job) { has_short_wait(result, job) }
+  }
 
   // If nothing clashes so far, each order's remaining steps have times that fit its recipe.
   claim if result.is_empty() and rules.can_be_won(night) {

@@ -65,7 +65,8 @@ proof fn delay_is_to_blame(
 ) {
   require rules.works(night, schedule),
     job < schedule.size,
-    referee.is_overlap(night, a_minute_later(schedule, job), shortage, jobs, minute)
+    referee.is_overlap(night, a_minute_later(schedule, job), shortage, jobs, minute),
+    not referee.is_cut_short(night, a_minute_later(schedule, job), job)
   claim overruns(night, schedule, job, shortage.resource(), minute)
   claim if shortage is :two_heats {
     every other in jobs {
