@@ -184,10 +184,28 @@ pub spec fn has_short_wait(found: [Clash], job: Int) -> Bool {
   any clash in found { clash is :short_wait(named, _) and named == job }
 }
 
+pub spec fn has_overlap(found: [Clash], shortage: Shortage, minute: Int) -> Bool {
+  any clash in found {
+    clash is :overlap(kind, _, span) and kind == shortage and span.from <= minute < span.until
+  }
+}
+
 // Nothing that was reported before has been lost.
 spec fn says_as_much(found: [Clash], before: [Clash]) -> Bool {
   every job: Int {
     if has_short_wait(before, job) { has_short_wait(found, job) }
+  }
+    and every shortage: Shortage {
+      every minute: Int {
+        if has_overlap(before, shortage, minute) { has_overlap(found, shortage, minute) }
+      }
+    }
+}
+
+// If bakers, bowls or shelves run short in that minute, a clash says so.
+pub spec fn reports_crowding(night: Night, plan: [Minute?], found: [Clash], minute: Int) -> Bool {
+  every resource: Resource {
+    has_enough(night, plan, resource, minute) or has_overlap(found, :too_few(resource), minute)
   }
 }
 
@@ -213,7 +231,7 @@ fn add_overlap(edit found: List<Clash>, shortage: Shortage, jobs: [Size], minute
   claim every night: Night {
     every plan: Plan {
       if are_real(night, plan, old found) and is_overlap(night, plan, shortage, jobs, minute) {
-        are_real(night, plan, found)
+        are_real(night, plan, found) and has_overlap(found, shortage, minute)
       }
     }
   }
@@ -241,6 +259,9 @@ fn add_crowding(
   claim found.is_empty() == ((old found).is_empty() and has_enough(night, plan, resource, minute))
   claim if are_real(night, plan, old found) { are_real(night, plan, found) }
   claim says_as_much(found, old found)
+  claim if are_real(night, plan, old found) and not has_enough(night, plan, resource, minute) {
+    has_overlap(found, :too_few(resource), minute)
+  }
 
   jobs = holders(night, plan, resource, minute)
   if jobs.size > resource.supply(night) {
@@ -265,6 +286,7 @@ fn add_overlaps(edit found: List<Clash>, night: Night, plan: [Minute?], minute: 
   claim found.is_empty() == ((old found).is_empty() and rules.kitchen_copes(night, plan, minute))
   claim if are_real(night, plan, old found) { are_real(night, plan, found) }
   claim says_as_much(found, old found)
+  claim if are_real(night, plan, old found) { reports_crowding(night, plan, found, minute) }
 
   add_crowding(edit found, night, plan, :baker, minute)
   add_crowding(edit found, night, plan, :bowl, minute)
@@ -367,6 +389,7 @@ pub fn clashes(night: Night, plan: [Minute?]) -> List<Clash> {
   require plan.size == night.jobs.size
   claim result.is_empty() == rules.breaks_no_rule(night, plan)
   claim every clash in result { is_real(night, plan, clash) }
+  claim every minute: Int { reports_crowding(night, plan, result, minute) }
   claim every job in 0..plan.size {
     if is_cut_short(night, plan, job) { has_short_wait(result, job) }
   }
@@ -394,6 +417,7 @@ pub fn clashes(night: Night, plan: [Minute?]) -> List<Clash> {
   for minute in 0..end {
     invariant found.is_empty()
       == (is_punctual and every past in 0..minute { rules.kitchen_copes(night, plan, past) })
+    invariant every past in 0..minute { reports_crowding(night, plan, found, past) }
 
     add_overlaps(edit found, night, plan, minute)
   }

@@ -1,7 +1,7 @@
 // Says which baker, bowl or shelf each job gets, since the player only chooses times.
 import ./clock { Minute }
 import ./night { Night }
-import ./referee { Resource, Span, needs }
+import ./referee { Clash, Resource, Span, has_enough, needs }
 import ./rules
 
 // A unit is one baker, bowl or shelf, counting from 0. If a plan has clashes, it may be one that
@@ -73,7 +73,7 @@ fn first_free(booked: [Booking], from: Int) -> Size {
   unit
 }
 
-// If a plan breaks no rule, a job and those that are under way when it starts fit in the kitchen.
+// If nothing's short when a job starts, it and those that are under way then fit in the kitchen.
 proof fn there_is_room(
   night: Night,
   plan: [Minute?],
@@ -82,7 +82,8 @@ proof fn there_is_room(
   job: Size,
   span: Span,
 ) {
-  require rules.breaks_no_rule(night, plan),
+  require plan.size == night.jobs.size,
+    has_enough(night, plan, resource, span.from),
     fits_its_job(night, plan, resource, job, span),
     booked.all_distinct(booking => booking.job),
     every booking in booked {
@@ -96,7 +97,6 @@ proof fn there_is_room(
   under_way =
     booked.filter(booking => booking.span.until > span.from).map(booking => Int(booking.job))
   in_need = range_list(0, plan.size).filter(other => needs(night, plan, other, resource, span.from))
-  prove rules.kitchen_copes(night, plan, span.from)
   prove in_need.size <= resource.supply(night)
   prove booked
     .filter(booking => booking.span.until > span.from)
@@ -143,6 +143,13 @@ pub fn bookings(night: Night, plan: [Minute?], resource: Resource) -> List<Booki
     every booking in result { booking.unit < resource.supply(night) }
   }
 
+  // Even then, a job only goes without if there are too few in the minute that it starts.
+  claim every booking in result {
+    if has_enough(night, plan, resource, booking.span.from) {
+      booking.unit < resource.supply(night)
+    }
+  }
+
   // Taking the jobs in the order that they start uses no more units than the busiest minute needs.
   wanted = demands(night, plan, resource)
   var booked = List<Booking>()
@@ -152,7 +159,7 @@ pub fn bookings(night: Night, plan: [Minute?], resource: Resource) -> List<Booki
     }
 
     unit = first_free(booked, span.from)
-    prove if rules.breaks_no_rule(night, plan) { unit < resource.supply(night) } by {
+    prove if has_enough(night, plan, resource, span.from) { unit < resource.supply(night) } by {
       there_is_room(night, plan, resource, booked, job, span)
     }
 
@@ -162,17 +169,35 @@ pub fn bookings(night: Night, plan: [Minute?], resource: Resource) -> List<Booki
   booked
 }
 
+spec fn has_bowl(night: Night, booked: [Booking], job: Size, minute: Int) -> Bool {
+  any booking in booked {
+    booking.job == job
+      and booking.span.from <= minute < booking.span.until
+      and booking.unit < night.bowls
+  }
+}
+
+spec fn says_no_bowl(found: [Clash], job: Size) -> Bool {
+  any clash in found {
+    clash is :overlap(:too_few(:bowl), jobs, _) and jobs.has(job)
+  }
+}
+
 // A dough has a bowl in every minute of its mixing, or there's a "No bowl" clash that names it.
 pub proof fn mixing_has_a_bowl(night: Night, plan: [Minute?], job: Size, minute: Int) {
   require job < plan.size == night.jobs.size,
     night.jobs[job].step.need is :bowl,
     rules.is_under_way(night, plan, job, minute)
-  claim any booking in bookings(night, plan, :bowl) {
-    booking.job == job
-      and booking.span.from <= minute < booking.span.until
-      and booking.unit < night.bowls
+  claim has_bowl(night, bookings(night, plan, :bowl), job, minute)
+    or says_no_bowl(referee.clashes(night, plan), job)
+
+  prove needs(night, plan, job, :bowl, minute)
+
+  if referee.clashes(night, plan) returns found
+      and bookings(night, plan, :bowl).first_where(booking => booking.job == job) is some(booking) {
+    prove needs(night, plan, job, :bowl, booking.span.from)
+    prove referee.reports_crowding(night, plan, found, booking.span.from)
+    prove booking.unit < night.bowls
+      or referee.has_overlap(found, :too_few(:bowl), booking.span.from)
   }
-    or any clash in referee.clashes(night, plan) {
-      clash is :overlap(:too_few(:bowl), jobs, _) and jobs.has(job)
-    }
 }
