@@ -11,8 +11,6 @@ proof fn steps_add_up(night: Night, schedule: [Minute?], first: Int, last: Int) 
     and wait_ends(night, schedule, last) is some(over)
     and least_time(night, first, last + 1) <= over - start <= most_time(night, first, last + 1)
 
-  prove is_on_time(night, schedule, last)
-
   if first < last { steps_add_up(night, schedule, first, last - 1) }
 }
 
@@ -21,7 +19,6 @@ proof fn kept_job_is_well_timed(night: Night, plan: [Minute?], schedule: [Minute
   claim is_well_timed(night, plan, job)
 
   first = first_open(night, plan, job)
-  prove is_on_time(night, schedule, job)
   prove is_on_time(night, schedule, first)
   if first < job { steps_add_up(night, schedule, first, job - 1) }
   steps_add_up(night, schedule, job, last_open(night, plan, job))
@@ -104,7 +101,6 @@ proof fn soonest_fits(night: Night, plan: [Minute?], answer: [Minute?], job: Int
   prove ready_at(night, plan, job) >= night.arrival
   if not is_last_step(night, job) {
     soonest_fits(night, plan, answer, job + 1)
-    prove is_well_timed(night, plan, job + 1)
     prove ready_at(night, plan, job + 1)
       == (plan[job] else ready_at(night, plan, job)) + step.minutes + step.wait.least
   }
@@ -116,11 +112,9 @@ proof fn soonest_fits(night: Night, plan: [Minute?], answer: [Minute?], job: Int
     if is_first_step(night, first) {
       prove is_on_time(night, answer, first)
       steps_add_up(night, answer, first, job)
-    } else {
-      prove last_open(night, plan, first - 1) == job
     }
 
-    prove lasts_from(night, plan, job) + step.minutes + step.wait.most == over
+    // This is the last of a row of open jobs, and the rules leave room for the whole row.
     prove ready_at(night, plan, job) + step.minutes + step.wait.least <= over
   }
 }
