@@ -1,15 +1,7 @@
 # Notes
 
 ## Open questions about the spec
-- **Who picks the baker?** The spec has the player assign only start times. So either baker can do
-  any job, and the program hands out bakers, bowls and shelves.
-- **What is "warm at six"?** An order's last wait ends at 6:00, and has limits like any other.
-- **Does the oven take time to change heat, or hands to load?** The spec names neither, so no.
-- **May an order list come up twice?** It may: each night from 8 on is drawn by itself, and night 24
-  is night 18 again. Dealing all the lists before any repeats would change what each number gives.
-- **Must a hint's chain reach the opening?** No. It may stop at a job that the player placed, which
-  could have slack of its own, or rarely in a circle (night 91, `A2 3:56`), which doesn't show what
-  holds the circle there. It could instead go on to 6:00 wherever that's possible.
+None.
 
 ## Rules that must always hold
 1. No baker does two jobs in the same minute, and no bowl holds two doughs.
@@ -26,6 +18,9 @@
 11. A dough has a bowl in every minute of its mixing, or I'm told "No bowl".
 
 ## Other rules
+- Either baker can do any job. The program hands out bakers, bowls and shelves.
+- An order's last wait ends at 6:00, and has limits like any other.
+- The oven changes heat at once, and needs no hands to load.
 - A job that ends at 4:10 and one that starts at 4:10 don't overlap.
 - A start time can be any minute from 0:00 to 6:00. The chart rounds it down to a column.
 - The bakers come in at the last five-minute mark that leaves a working schedule, and never before
@@ -47,5 +42,8 @@
 - A card's times in brackets go only by that order's recipe and its other times.
 - A hint's chain belongs to one way of finishing. A way that starts some other job sooner may have
   slack there.
-- A night's number always gives the same order list. Any night can be played at any time.
+- A hint's chain needn't reach the opening. It may stop at a job that the player placed, which could
+  have slack of its own, or in a circle.
+- A night's number always gives the same order list, and a list may come up twice. Any night can be
+  played at any time.
 - Choosing a night starts it afresh, and `undo` goes back. Nothing is saved between runs.

@@ -40,14 +40,17 @@ They stop at the values that the screens are made from, and don't cover the prin
   are, the trays in the oven all want one heat, and every wait is within its recipe's limits.
 - In such a schedule, each order's steps come in turn, after the bakers arrive, and end by six.
 - A night's jobs are its recipes' steps, all of them and in order.
-- The referee reports a clash exactly when the times so far break one of those rules. Each clash is
-  real: that rule is broken, by those jobs, in each of those minutes or with that wait.
-- A wait is only judged once the jobs on both sides of it have times. So "No clashes so far" doesn't
-  mean that you can finish, or even that an order's steps are in turn.
+- The referee reports a clash exactly when the times so far break one of those rules, or leave too
+  little or too much time for an order's jobs that have no time yet. Each clash is real: that rule
+  is broken, by those jobs, in each of those minutes, with that wait or past that limit.
+- There's never a clash if some working schedule keeps all your times.
+- If nothing clashes so far, each order's remaining steps have times that fit its recipe, and no
+  card says "(no time fits)". The orders may still get in each other's way.
+- Each minute with too few bakers, bowls or shelves is in a clash that says so.
 
 **Bakers, bowls and shelves**
-- Each job that needs one is handed one, once, for just the minutes that it needs it. A bowl only
-  counts as needed until the dough's next job starts, even if you start that before the mixing ends.
+- Each job that needs one is handed one, once, for just the minutes that it needs it.
+- A dough has one of the kitchen's bowls in every minute of its mixing, or "No bowl" names it.
 - None is handed two jobs in the same minute.
 - Unless your times clash, it's one that the kitchen has, so there's never a third baker.
 
@@ -83,6 +86,7 @@ It's proved that these checks can't be skipped.
 - That a night's number yields an order list, with the bakers coming in as late as they can.
 - That following the hints wins, and that a dead end blames no more times than it has to.
 - That every broken rule gets a clash of its own, and that an overlap is timed from start to end.
+- That when a card says "(no time fits)", one of the clashes is about that card's order.
 - That a card's brackets are no wider than its order allows.
 - Reading your commands, making their moves, and `undo`.
 - All the printed words and the chart. Schedules at odd minutes are typed in and judged by a plain
