@@ -22,8 +22,7 @@ pub type Clash =
   | before_arrival(job: Size)
   | short_wait(job: Size, waited: Int)  // negative if what follows doesn't even let the job end
   | long_wait(job: Size, waited: Int)
-  // the limit is the start time that it has overstepped
-  | misfit(job: Size, why: Misfit, limit: Int)
+  | misfit(job: Size, why: Misfit, limit: Int)  // the limit is its earliest or latest start
   | overlap(shortage: Shortage, jobs: List<Size>, span: Span)
 
 pub fn Resource.supply(self, night: Night) -> Size {
@@ -298,8 +297,7 @@ fn least_time(jobs: [Job]) -> Int { jobs.sum(job => job.step.minutes + job.step.
 
 fn most_time(jobs: [Job]) -> Int { jobs.sum(job => job.step.minutes + job.step.wait.most) }
 
-// Judges an order's first placed job by the steps before it. Any other is judged from the one
-// before.
+// Judges the time from the bakers' arrival to a job, if it's the first of its order to be placed.
 fn misfit_before(night: Night, plan: [Minute?], job: Size, start: Minute) -> Clash? {
   require job < plan.size == night.jobs.size, plan[job] == start, start >= night.arrival
   claim (result is none) == rules.has_room_before(night, plan, job)

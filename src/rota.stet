@@ -143,7 +143,7 @@ pub fn bookings(night: Night, plan: [Minute?], resource: Resource) -> List<Booki
     every booking in result { booking.unit < resource.supply(night) }
   }
 
-  // Even then, a job only goes without if there are too few in the minute that it starts.
+  // Whatever clashes, a job only goes without if there are too few in the minute that it starts.
   claim every booking in result {
     if has_enough(night, plan, resource, booking.span.from) {
       booking.unit < resource.supply(night)
