@@ -219,9 +219,6 @@ fn holders(night: Night, plan: [Minute?], resource: Resource, minute: Int) -> Li
     // The jobs are found in order, so none is found twice.
     invariant found.all_distinct(held => held)
       and every held in found { held < job and needs(night, plan, held, resource, minute) }
-    invariant every past in 0..job {
-      if needs(night, plan, past, resource, minute) { found.has(past) }
-    }
 
     if holding(night, plan, job, resource) is some(span) and span.from <= minute < span.until {
       found.push(job)

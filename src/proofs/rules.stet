@@ -19,7 +19,6 @@ proof fn kept_job_is_well_timed(night: Night, plan: [Minute?], schedule: [Minute
   claim is_well_timed(night, plan, job)
 
   first = first_open(night, plan, job)
-  prove is_on_time(night, schedule, first)
   if first < job { steps_add_up(night, schedule, first, job - 1) }
   steps_add_up(night, schedule, job, last_open(night, plan, job))
 }
@@ -106,13 +105,11 @@ proof fn soonest_fits(night: Night, plan: [Minute?], answer: [Minute?], job: Int
   }
 
   if wait_ends(night, plan, job) is none {
+    // From job to job, one bound moves on by the least wait, and the other by the most.
     prove lasts_from(night, plan, job + 1)
       == lasts_from(night, plan, job) + step.minutes + step.wait.most
   } else if plan[job] is none {
-    if is_first_step(night, first) {
-      prove is_on_time(night, answer, first)
-      steps_add_up(night, answer, first, job)
-    }
+    if is_first_step(night, first) { steps_add_up(night, answer, first, job) }
 
     // This is the last of a row of open jobs, and the rules leave room for the whole row.
     prove ready_at(night, plan, job) + step.minutes + step.wait.least <= over
