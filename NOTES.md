@@ -16,6 +16,12 @@ None.
    remaining steps have times that fit its recipe.
 10. I'm never told of a clash if some working schedule keeps all my times.
 11. A dough has a bowl in every minute of its mixing, or I'm told "No bowl".
+12. With orders dropped, every rule above holds for the orders that are left.
+13. A night's stars are the most that any working schedule of mine has earned there. They never go
+    down, and nothing else gives them.
+14. Unless I was told "Not saved", I come back to all the times, drops and stars that I was last
+    shown. If the game is killed at any moment, the file still opens, and only an unanswered line
+    can be lost.
 
 ## Other rules
 - Either baker can do any job. The program hands out bakers, bowls and shelves.
@@ -46,4 +52,24 @@ None.
   have slack of its own, or in a circle.
 - A night's number always gives the same order list, and a list may come up twice. Any night can be
   played at any time.
-- Choosing a night starts it afresh, and `undo` goes back. Nothing is saved between runs.
+- Dropping an order changes no letter, nor the arrival or the kitchen. `answer` gives its usual
+  times for the orders that are left.
+- `drop` and `restore` leave an order that's already as asked. A word that isn't one of tonight's
+  letters is refused before the drops are counted.
+- A move or `clear` that names a dropped order or its job is refused. `clear` alone leaves drops.
+- Only the schedule that a whole line leaves on the board earns stars. The victory screen gives that
+  schedule's stars, and `nights` gives the best, which `undo` doesn't take back.
+- `nights` marks a night with its stars, or else "(started)" while it has a time or a drop. It lists
+  a night after the seventh only if that has a mark.
+- A night with a time or a drop opens as `show` prints it. One with only stars opens like a new one.
+- A starting NIGHT is saved at once, and can't be undone. Without one, nothing is saved until the
+  first change, so that's the first screen that can say "Not saved."
+- After a save fails, every line tries again, even one that changes nothing. "Not saved." follows
+  each reply and the opening night, but not the welcome.
+- A missing save file is made at the start, empty, so that a second game finds it in use. A link to
+  a save file is the same file. A folder, a pipe or a device isn't a saved game.
+- A file is a saved game only if it's byte for byte what the game would write, with times, drops and
+  stars that can be had on those nights.
+- If the file's name comes to lead to another file during play, as when a missing folder turns up,
+  the game takes that over only if no other game has it, and it's empty or holds just what this game
+  last read or saved. Otherwise it's left alone, and the screens say "Not saved."
