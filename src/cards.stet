@@ -38,7 +38,10 @@ fn job_line(night: Night, plan: [Minute?], job: Size) -> Text {
 }
 
 pub fn card(night: Night, plan: [Minute?], order: Size) -> List<Text> {
-  var lines: List<Text> = ["{letter(order)} {night.dishes[order].title}"]
+  heading = "{letter(order)} {night.dishes[order].title}"
+  if night.dropped.has(order) { return ["{heading} (dropped)"] }
+
+  var lines: List<Text> = [heading]
   for job in night.jobs_of(order) { lines.push(job_line(night, plan, job)) }
   lines
 }

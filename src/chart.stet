@@ -151,7 +151,7 @@ fn clash_span(night: Night, plan: [Minute?], clash: Clash) -> Span {
 pub fn draw(night: Night, plan: [Minute?]) -> List<Text> {
   rule = Row { arrival: night.arrival, cells: List.filled(column(night.arrival, opening), '-') }
   var lines: List<Text> = [axis(night)]
-  for order in 0..night.dishes.size { lines.push(order_line(night, plan, order)) }
+  for order in night.orders_left() { lines.push(order_line(night, plan, order)) }
   lines.push(rule.line(""))
   for resource in Resource.all { lines += resource_lines(night, plan, resource) }
   lines.push(heat_line(night, plan))

@@ -13,7 +13,8 @@ pub fn works(night: Night, plan: [Minute?]) -> Bool {
   if starts.size < plan.size { return false }
 
   var usage = List.filled(360, Usage {}), first = 0
-  for dish in night.dishes {
+  for order, dish in night.dishes {
+    if night.dropped.has(order) { continue }
     steps = dish.steps()
     for index, step in steps {
       start = starts[first + index]

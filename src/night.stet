@@ -4,17 +4,20 @@ import ./recipes { Dish, Step }
 
 pub const bakers: List<Text> = ["Ana", "Ben"]
 
+pub type Orders = Set<Size>
+
 // One step of one order. Its label is the order's letter and the step's number, as in B2.
 pub data Job { order: Size, label: Text, step: Step }
 
 // An order's jobs are next to each other, in the order of its recipe. Elsewhere, a job is known by
-// its position in `jobs`.
+// its position in `jobs`. A dropped order keeps its dish and its letter, but has no jobs.
 pub data Night {
   arrival: Minute,  // when the bakers come in
   bowls: Size,
   shelves: Size,
   dishes: List<Dish>,
   jobs: List<Job>,
+  dropped: Orders = Set(),
 }
 
 // A start time for each of a night's jobs, or none if it hasn't been given one.
@@ -27,31 +30,49 @@ pub fn letter(order: Size) -> Char {
 }
 
 // The rules read their lengths and limits from the jobs, so those have to be the recipes' own: each
-// dish's steps, all of them and in order, as one order.
+// dish's steps, all of them and in order, as one order, unless that's dropped.
 pub spec fn Night.follows_recipes(self) -> Bool {
   every a in 0..@jobs.size {
     @jobs[a].order < @dishes.size and every b in 0..a { @jobs[b].order <= @jobs[a].order }
   }
     and every order, dish in @dishes {
-      @jobs.filter(job => job.order == order).map(job => job.step) == dish.steps()
+      @jobs.filter(job => job.order == order).map(job => job.step)
+        == if @dropped.has(order) { [] } else { dish.steps() }
     }
 }
 
-pub fn Night.new(dishes: [Dish], arrival: Minute, bowls: Size, shelves: Size) -> Night {
+pub fn Night.new(
+  dishes: [Dish],
+  arrival: Minute,
+  bowls: Size,
+  shelves: Size,
+  dropped: Orders = Set(),
+) -> Night {
   claim result.follows_recipes()
   claim result.dishes == dishes
     and result.arrival == arrival
     and result.bowls == bowls
     and result.shelves == shelves
+    and identical(result.dropped, dropped)
 
   var jobs = List<Job>()
   for order, dish in dishes {
+    if dropped.has(order) { continue }
     for index, step in dish.steps() {
       jobs.push(Job { order, label: "{letter(order)}{index + 1}", step })
     }
   }
 
-  Night { arrival, bowls, shelves, dishes, jobs }
+  Night { arrival, bowls, shelves, dishes, jobs, dropped }
+}
+
+pub fn Night.orders(self) -> List<Size> { List.filled_by(@dishes.size, order => Size(order)) }
+
+pub fn Night.orders_left(self) -> List<Size> { @orders().filter(order => not @dropped.has(order)) }
+
+// Gives each job the time that it had when other orders were dropped, or none if it wasn't there.
+pub fn Night.carry_over(self, before: Night, plan: [Minute?]) -> Plan {
+  @jobs.map(job => plan[try before.jobs.find(job)])
 }
 
 pub fn Night.blank_plan(self) -> Plan { List.filled(@jobs.size, none) }
@@ -75,4 +96,15 @@ test "orders become labeled jobs" {
   expect night.jobs_of(1) == [3, 4, 5, 6]
   job = each(0..7)
   expect night.is_last(job) == (job is 2 | 6)
+}
+
+test "a dropped order has no jobs, and the others keep their labels and times" {
+  whole = Night([:scones, :buns, :muffins], 240, bowls: 1, shelves: 2)
+  night = Night(whole.dishes, 240, bowls: 1, shelves: 2, dropped: Set.of([1]))
+  expect night.jobs.map(job => job.label).join(" ") == "A1 A2 A3 C1 C2 C3"
+  expect night.orders_left() == [0, 2]
+
+  plan = night.carry_over(whole, [1, none, 3, 4, 5, 6, 7, 8, 9, 10])
+  expect plan == [1, none, 3, 8, 9, 10]
+  expect whole.carry_over(night, plan) == [1, none, 3, none, none, none, none, 8, 9, 10]
 }

@@ -1,8 +1,9 @@
 // The order lists: a week that's picked by hand, and then one drawn for each later night.
 import random
 import ./clock { Minute, opening }
-import ./night { Night, Plan }
+import ./night { Night, Orders, Plan }
 import ./recipes { Dish }
+import ./referee
 import ./rules
 import ./solver
 
@@ -95,4 +96,12 @@ fn draw(number: Number) -> Puzzle {
 pub fn Puzzle.new(number: Number) -> Puzzle {
   list = first_week.get(number - 1) else return draw(number)
   tightest(number, list) else panic("an order list of the first week has no working schedule")
+}
+
+// Takes orders off a whole list. The arrival, the kitchen and the rest of the answer stay.
+pub fn Puzzle.without(self, dropped: Orders) -> Puzzle {
+  night = Night(@night.dishes, @night.arrival, @night.bowls, @night.shelves, dropped)
+  answer = night.carry_over(@night, @answer)
+  if not referee.accepts(night, answer) { panic("a schedule still works with fewer orders") }
+  Puzzle { number: @number, title: @title, night, answer }
 }

@@ -1,4 +1,4 @@
-import ./referee
+import ./model
 
 test "the first week grows from one order to six" {
   puzzles = List.filled_by(7, index => Puzzle(index + 1))
@@ -16,4 +16,18 @@ test "a night has a working schedule, but not if the bakers are a minute late" {
 
 test "the last night has a puzzle too, and always the same one" {
   expect Puzzle(Int.max_value()) == Puzzle(Int.max_value())
+}
+
+test "whichever orders are dropped, the answer's other times still work" {
+  whole = Puzzle(each(2..31))
+  for first in whole.night.orders() {
+    for second in 0..=first {
+      puzzle = whole.without(Set.of([first, second]))
+      expect model.works(puzzle.night, puzzle.answer)
+      for order in puzzle.night.orders_left() {
+        expect puzzle.night.jobs_of(order).map(job => puzzle.answer[job])
+          == whole.night.jobs_of(order).map(job => whole.answer[job])
+      }
+    }
+  }
 }

@@ -77,7 +77,7 @@ pub fn order_list(puzzle: Puzzle, plan: [Minute?]) -> Lines {
     "{explain.listing(bakers)} come in at {format(night.arrival)}. They have {kitchen}.",
   ]
 
-  stack([heading, cards_of(night, plan, List.filled_by(night.dishes.size, order => order))])
+  stack([heading, cards_of(night, plan, night.orders())])
 }
 
 pub const good_news = "      )  (    )  (        Six o'clock, and everything is warm!"
@@ -86,7 +86,8 @@ pub const good_news = "      )  (    )  (        Six o'clock, and everything is 
 fn victory(night: Night) -> Lines {
   claim result.has(good_news)
 
-  dishes = explain.listing(night.dishes.map(dish => dish.title.lower_ascii()))
+  dishes =
+    explain.listing(night.orders_left().map(order => night.dishes[order].title.lower_ascii()))
   ["     (   )   (   )", good_news, "    (_/_/_/_/_/_/_/_)", ""]
     + paragraph("Ben puts out the {dishes}, and Ana opens the door. Type next for another night.")
 }
@@ -164,7 +165,7 @@ pub fn hint(night: Night, plan: [Minute?]) -> Lines {
 pub fn answer(puzzle: Puzzle) -> Lines {
   night = puzzle.night
   var lines: Lines = ["Here's one schedule that works. Yours is as you left it."]
-  for order in 0..night.dishes.size {
+  for order in night.orders_left() {
     moves = night.jobs_of(order).map(job => "{night.jobs[job].label} {time_in(puzzle.answer, job)}")
     lines.push("  {moves.join("  ")}")
   }

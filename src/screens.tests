@@ -181,3 +181,29 @@ test "whatever the times, all of a mixing is drawn in a bowl, or the verdict say
 
   expect 5 <= short <= 200  // Both answers have to come up.
 }
+
+test "a dropped order has a one-line card, and no part in the answer, the chart or the victory" {
+  puzzle = Puzzle(4).without(Set.of([1]))
+  expect cards_of(puzzle.night, puzzle.answer, [1]) == ["B Cinnamon buns (dropped)"]
+  expect answer(puzzle).join("\n") == """
+    Here's one schedule that works. Yours is as you left it.
+      A1 4:10  A2 4:50  A3 5:35
+      C1 4:35  C2 5:15  C3 5:35
+      D1 4:50  D2 5:05  D3 5:15
+
+                4:00  4:15  4:30  4:45  5:00  5:15  5:30  5:45  6:00
+    A Baguettes|.   A1====~~~~~~~~~~A2======~~~~~~~~~~A3######~~|
+    C Focaccia |.     .     . C1==~~~~~~~~~~~~C2==~~~~C3######~~|
+    D Muffins  |.     .     .     . D1====D2==D3######~~~~~~~~~~|
+               |------------------------------------------------|
+    Ana        |.   A1====  . C1==. A2======  C2==  .     .     |
+    Ben        |.     .     .     . D1====D2==.     .     .     |
+    Bowl 1     |.   A1====~~~~~~~~~~D1====    .     .     .     |
+    Bowl 2     |.     .     . C1==~~~~~~~~~~~~.     .     .     |
+    Shelf 1    |.     .     .     .     .     D3######A3######  |
+    Shelf 2    |.     .     .     .     .     .     . C3######  |
+    Oven heat  |.     .     .     .     .     180-----220-----  |
+    """
+  expect verdict(puzzle.night, puzzle.answer)
+    .any(line => line.starts_with("Ben puts out the baguettes, focaccia and muffins, and Ana"))
+}
