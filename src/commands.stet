@@ -1,7 +1,7 @@
 // Reads what the player types, and works out the plan that a line of moves makes.
 import printf
 import ./clock { Minute }
-import ./night { Night, Plan, letter }
+import ./night { Night, Orders, Plan, label, letter }
 import ./puzzles
 
 pub type Change = start_at(Minute) | shift(Int) | clear
@@ -9,7 +9,11 @@ pub type Change = start_at(Minute) | shift(Int) | clear
 // A change to one job, or to all of an order's.
 pub data Move { jobs: List<Size>, change: Change }
 
-pub type Command = moves(List<Move>) | go_to(puzzles.Number) | simple(Word)
+pub type Command =
+  | moves(List<Move>)
+  | set_drops(Orders)  // every order that's dropped, once the line's drops or restores are made
+  | go_to(puzzles.Number)
+  | simple(Word)
 
 // The commands that are just one word.
 pub type Word = show | chart | undo | hint | answer | nights | next | help | quit
@@ -24,13 +28,23 @@ fn quoted(word: Str) -> Text {
   "\"{printf.replace_control_chars(shown)}{if shown.size < word.size { "..." } else { "" }}\""
 }
 
+fn parse_order(night: Night, word: Str) -> Size? {
+  night.orders().find_where(order => word.upper_ascii() == "{letter(order)}")
+}
+
 // Returns the job that a label names, or all of an order's for its letter.
 fn parse_jobs(night: Night, word: Str) -> List<Size> {
   name = word.upper_ascii()
   if night.jobs.find_where(job => job.label == name) is some(job) { return [job] }
-  for order in 0..night.dishes.size {
-    if name == "{letter(order)}" { return night.jobs_of(order) }
+  for order in night.dropped {
+    steps = night.dishes[order].steps().size
+    names = List.filled_by(steps, index => label(order, index)) + ["{letter(order)}"]
+    if names.has(name) {
+      refuse("{letter(order)} is dropped. Type restore {letter(order)} first.")
+    }
   }
+
+  if parse_order(night, word) is some(order) { return night.jobs_of(order) }
 
   refuse("{quoted(word)} isn't one of tonight's jobs or orders. Type help to see the commands.")
 }
@@ -55,6 +69,16 @@ fn parse_number(words: [Str]) -> puzzles.Number? {
   puzzles.Number.of(try word.to_int())
 }
 
+// Reads the letters that follow drop or restore.
+fn parse_orders(night: Night, verb: Str, words: [Str]) -> Orders {
+  orders = words.filter_map(word => parse_order(night, word))
+  if words.is_empty() or orders.size < words.size {
+    refuse("Give an order's letter, as in {verb} A.")
+  }
+
+  Set.of(orders)
+}
+
 pub fn parse(night: Night, line: Str) -> Command {
   claim (refuse called) == fails
 
@@ -67,6 +91,16 @@ pub fn parse(night: Night, line: Str) -> Command {
       :moves([Move { jobs: List.filled_by(night.jobs.size, job => job), change: :clear }])
     ["clear", ..] =>
       :moves(words[1..].map(word => Move { jobs: parse_jobs(night, word), change: :clear }))
+    ["drop", ..] => {
+      dropped = night.dropped.union(parse_orders(night, "drop", words[1..]))
+      if not night.can_drop(dropped) {
+        refuse("You can drop two orders at most, and must keep one.")
+      }
+
+      :set_drops(dropped)
+    }
+    ["restore", ..] =>
+      :set_drops(night.dropped.difference(parse_orders(night, "restore", words[1..])))
     ["night", ..] =>
       :go_to(parse_number(words[1..]) else refuse("Give a night's number, as in night 3."))
     else => {

@@ -49,3 +49,46 @@ test "a mistake is named" {
   expect refusal("x".repeat(200)).starts_with("\"{"x".repeat(24)}...\" isn't")
   expect not refusal("\u{1b}[2J").has(0x1b)
 }
+
+fn four_orders(dropped: [Size]) -> Night {
+  Night([:muffins, :scones, :buns, :rye], at("4:00"), 1, 1, Set.of(dropped))
+}
+
+test "drop and restore take several letters, and leave an order that's already as asked" {
+  expect parse(four_orders([]), "drop d, B") == :set_drops(Set.of([1, 3]))
+  expect parse(four_orders([1, 3]), "drop b b D") == :set_drops(Set.of([1, 3]))
+  expect parse(four_orders([1, 3]), "RESTORE A B") == :set_drops(Set.of([3]))
+}
+
+fn expect_refusal(night: Night, line: Str, reason: Str) {
+  _ = parse(night, line) catch e {
+    expect e.reason == reason
+    return
+  }
+
+  panic("the line was accepted")
+}
+
+test "drop and restore need tonight's letters, whatever else is wrong" {
+  verb = each("drop", "restore")
+  line = "{verb} {each("", "E", "A1", "AB", "B Z", "A B C 5:00")}"
+  expect_refusal(four_orders([]), line, "Give an order's letter, as in {verb} A.")
+}
+
+test "two orders can be dropped at most, and one has to stay" {
+  too_many = "You can drop two orders at most, and must keep one."
+  expect_refusal(four_orders([]), "drop A B C", too_many)
+  expect_refusal(four_orders([1]), "drop A D", too_many)
+  expect_refusal(two_orders(), "drop A B", too_many)
+  expect_refusal(Night([:scones], at("4:00"), bowls: 1, shelves: 1), "drop A", too_many)
+}
+
+test "a move or a clear can't name a dropped order or its job" {
+  line = each("C 4:00", "c4 5:00", "C1 +5", "C", "A 4:00 C1 5:10", "clear c", "clear A C2")
+  expect_refusal(four_orders([1, 2]), line, "C is dropped. Type restore C first.")
+  expect_refusal(
+    four_orders([1, 2]),
+    "B4 5:00",
+    "\"b4\" isn't one of tonight's jobs or orders. Type help to see the commands.",
+  )
+}

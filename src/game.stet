@@ -1,18 +1,29 @@
 // A game takes a line and returns its reply.
-import ./clock
+import ./clock { Minute }
 import ./commands { Command, Move }
-import ./night { Plan }
+import ./night { Orders, Plan }
 import ./puzzles { Puzzle }
 import ./rules
 import ./screens { Lines, good_news, paragraph, stack }
 
-type Board { puzzle: Frozen<Puzzle>, plan: Plan }
+// `puzzle` is what's left of `whole` after the drops, and the plan has times for just its jobs.
+type Board { whole: Frozen<Puzzle>, puzzle: Frozen<Puzzle>, plan: Plan }
 
 pub type Game { board: Board, past: List<Board> = [] }
 
 fn Board.new(number: puzzles.Number) -> Board {
-  puzzle = Puzzle(number)
-  Board { plan: puzzle.night.blank_plan(), puzzle: Frozen.of(puzzle) }
+  whole = Frozen.of(Puzzle(number))
+  Board { whole, puzzle: whole, plan: whole.night.blank_plan() }
+}
+
+fn Board.with_drops(self, dropped: Orders) -> Board {
+  puzzle = Frozen.of(@whole.without(dropped))
+  Board { whole: @whole, puzzle, plan: puzzle.night.carry_over(@puzzle.night, @plan) }
+}
+
+// It's empty for a dropped order.
+fn Board.times_of(self, order: Size) -> List<Minute?> {
+  @puzzle.night.jobs_of(order).map(job => @plan[job])
 }
 
 spec fn Board.is_won(self) -> Bool { rules.works(@puzzle.night, @plan) }
@@ -35,11 +46,7 @@ fn Game.changes_since(self, before: Board) -> Lines {
     return stack([@board.order_list(), @board.progress()])
   }
 
-  var orders = List<Size>()
-  for index, job in night.jobs {
-    if before.plan[index] != @board.plan[index] { orders.push_unique(job.order) }
-  }
-
+  orders = night.orders().filter(order => before.times_of(order) != @board.times_of(order))
   stack([screens.cards_of(night, @board.plan, orders), @board.progress()])
 }
 
@@ -50,6 +57,12 @@ fn Game.advance(edit self, take board: Board) {
 fn Game.play(edit self, moves: [Move]) -> Lines {
   before = copy @board
   @advance(Board { ..before, plan: commands.after(before.puzzle.night, before.plan, moves) })
+  @changes_since(before)
+}
+
+fn Game.set_drops(edit self, dropped: Orders) -> Lines {
+  before = copy @board
+  @advance(before.with_drops(dropped))
   @changes_since(before)
 }
 
@@ -70,6 +83,7 @@ fn Game.obey(edit self, command: Command) -> Lines? {
 
   match command {
     :moves(moves) => @play(moves)
+    :set_drops(dropped) => @set_drops(dropped)
     :go_to(number) => @go_to(number)
     :simple(:show) => stack([@board.order_list(), @board.progress()])
     :simple(:chart) => @board.progress()
@@ -90,8 +104,8 @@ pub fn Game.reply(edit self, line: Str) -> Lines? {
   // Whatever is typed, there's no news of a win unless the times now on the board work.
   claim if screens.victory called or screens.no_hint_needed called { @board.is_won() }
 
-  // Moves that make a working schedule are answered with the news, and so is a look at the chart.
-  claim if last commands.parse returned :moves(_) | :simple(:show | :chart) {
+  // Moves or drops that leave a working schedule get the news, and so does a look at the chart.
+  claim if last commands.parse returned :moves(_) | :set_drops(_) | :simple(:show | :chart) {
     if commands.refuse never called and @board.is_won() {
       result is some(lines) and lines.has(good_news)
     }

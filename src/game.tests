@@ -105,6 +105,8 @@ type Line =
   | place(Target, clock.Minute)
   | shift(Target, i8)
   | clear(Target)
+  | drop(Target)
+  | restore(Target)
   | word(commands.Word)
   | noise(Text)
 
@@ -115,6 +117,8 @@ test "whatever is played, the reply fits in 80 columns" (lines: [Line; 8]) {
       :place(target, minute) => "{target.name} {clock.format(minute)}"
       :shift(target, minutes) => "{target.name} {if minutes < 0 { "" } else { "+" }}{minutes}"
       :clear(target) => "clear {target.name}"
+      :drop(target) => "drop {target.name}"
+      :restore(target) => "restore {target.name}"
       :word(word) => "{word.name}"
       :noise(text) => text
     }) else return
@@ -299,4 +303,83 @@ test "a dough keeps its bowl until its mixing ends, though its next job is put s
     Bowl 1     |  .   A1====  .     .     |
     No bowl!   |  .     . B1==~~    .     |
     """)
+}
+
+test "a drop can win, and undo brings the order back with its times" {
+  var game = Game(2)
+  clashing = game.say("A 5:00 B 5:00")
+  expect game.say("drop A").starts_with("""
+    A Muffins (dropped)
+
+                  5:00  5:15  5:30  5:45  6:00
+    B Scones   |  B1==~~B2====B3####~~~~~~|
+               |--------------------------|
+    Ana        |  B1==  B2====.     .     |
+    Ben        |  .     .     .     .     |
+    Bowl 1     |  B1==~~.     .     .     |
+    Shelf 1    |  .     .     B3####.     |
+    Shelf 2    |  .     .     .     .     |
+    Oven heat  |  .     .     220---.     |
+    {chart.legend}
+
+         (   )   (   )
+          )  (    )  (        {victory}
+        (_/_/_/_/_/_/_/_)
+
+    Ben puts out the scones, and Ana opens the door. Type next for another night.
+    """)
+  expect game.say("hint") == "Your schedule works. Type next for another night."
+  expect game.say("drop B") == "You can drop two orders at most, and must keep one."
+
+  rows = clashing.lines()
+  expect game.say("undo").lines() == rows[..4] + rows[8..]  // B's card hasn't changed.
+}
+
+test "a restored order is unplaced, and a drop or a restore that changes nothing isn't undone" {
+  var game = Game(2)
+  _ = game.say("A 5:00 B 5:00")
+  expect game.say("drop b b").starts_with("B Scones (dropped)\n\n")
+  expect game.say(each("restore A", "drop B")) == game.say("chart")
+
+  restored = game.say("restore B")
+  expect restored.starts_with("B Scones\n  B1 mix") and restored.contains("(4:55 to 5:10)")
+  expect restored.ends_with("No clashes so far. Still to place: B1 B2 B3")
+  expect game.say("undo").starts_with("B Scones (dropped)\n\n")
+  expect game.say("undo").contains("! Two heats")
+}
+
+test "clear alone leaves drops" {
+  var game = Game(3)
+  expect game.say("drop C A").starts_with("A Brioche (dropped)\nC Scones (dropped)\n\n")
+  expect game.say("B 4:00 C1 5:10") == "C is dropped. Type restore C first."
+  expect game.say("clear a") == "A is dropped. Type restore A first."
+  expect game.say("B 4:00").contains("Ben puts out the focaccia, and Ana")
+  expect game.say("restore C").ends_with("No clashes so far. Still to place: C1 C2 C3")
+  expect game.say("C 5:00").contains("Ben puts out the focaccia and scones, and Ana")
+  expect game.say("clear").ends_with("No clashes so far. Still to place: B1 B2 B3 C1 C2 C3")
+}
+
+test "a drop ends the clashes that its order was in" {
+  var game = Game(4)
+  expect game.say("B1 4:00 C1 4:00 D1 4:15").contains("! No bowl: from 4:15 to 4:30, B1, C1 and D1")
+  expect game.judge("drop B") == "No clashes so far. Still to place: A1 A2 A3 C2 C3 D2 D3"
+  expect game.say("drop A D") == "You can drop two orders at most, and must keep one."
+  expect game.say("undo").contains("! No bowl: from 4:15 to 4:30, B1, C1 and D1")
+}
+
+test "with orders dropped, hints lead from bad times to a win, and name no dropped job" {
+  var game = Game(each(3..9))
+  dropped = each("A", "B", "A C", "B C")
+  _ = game.say("A 4:30 B 4:30 C 4:30")
+  _ = game.say("drop {dropped}")
+  for _ in 0..=game.board.plan.size {
+    hint = game.say("hint")
+    expect not dropped.words()
+      .any(letter => ["1", "2", "3", "4"].any(step => hint.contains(letter + step)))
+    (_, some(advice)) = hint.cut_text("\nTry ") else break
+    _ = game.say(advice)
+  }
+
+  expect game.say("chart").contains(victory)
+  expect model.works(game.board.puzzle.night, game.board.plan)
 }

@@ -6,6 +6,8 @@ pub const bakers: List<Text> = ["Ana", "Ben"]
 
 pub type Orders = Set<Size>
 
+const most_drops = 2
+
 // One step of one order. Its label is the order's letter and the step's number, as in B2.
 pub data Job { order: Size, label: Text, step: Step }
 
@@ -28,6 +30,8 @@ pub fn letter(order: Size) -> Char {
 
   Char(u8('A' + order))
 }
+
+pub fn label(order: Size, step: Size) -> Text { "{letter(order)}{step + 1}" }
 
 // The rules read their lengths and limits from the jobs, so those have to be the recipes' own: each
 // dish's steps, all of them and in order, as one order, unless that's dropped.
@@ -58,9 +62,7 @@ pub fn Night.new(
   var jobs = List<Job>()
   for order, dish in dishes {
     if dropped.has(order) { continue }
-    for index, step in dish.steps() {
-      jobs.push(Job { order, label: "{letter(order)}{index + 1}", step })
-    }
+    for index, step in dish.steps() { jobs.push(Job { order, label: label(order, index), step }) }
   }
 
   Night { arrival, bowls, shelves, dishes, jobs, dropped }
@@ -69,6 +71,12 @@ pub fn Night.new(
 pub fn Night.orders(self) -> List<Size> { List.filled_by(@dishes.size, order => Size(order)) }
 
 pub fn Night.orders_left(self) -> List<Size> { @orders().filter(order => not @dropped.has(order)) }
+
+pub fn Night.can_drop(self, orders: Orders) -> Bool {
+  orders.size <= most_drops
+    and orders.size < @dishes.size
+    and orders.all(order => order < @dishes.size)
+}
 
 // Gives each job the time that it had when other orders were dropped, or none if it wasn't there.
 pub fn Night.carry_over(self, before: Night, plan: [Minute?]) -> Plan {

@@ -100,6 +100,8 @@ pub fn Puzzle.new(number: Number) -> Puzzle {
 
 // Takes orders off a whole list. The arrival, the kitchen and the rest of the answer stay.
 pub fn Puzzle.without(self, dropped: Orders) -> Puzzle {
+  require @night.dropped.is_empty(), @night.can_drop(dropped)
+
   night = Night(@night.dishes, @night.arrival, @night.bowls, @night.shelves, dropped)
   answer = night.carry_over(@night, @answer)
   if not referee.accepts(night, answer) { panic("a schedule still works with fewer orders") }

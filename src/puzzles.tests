@@ -22,7 +22,10 @@ test "whichever orders are dropped, the answer's other times still work" {
   whole = Puzzle(each(2..31))
   for first in whole.night.orders() {
     for second in 0..=first {
-      puzzle = whole.without(Set.of([first, second]))
+      dropped: Orders = Set.of([first, second])
+      if dropped.size == whole.night.dishes.size { continue }
+
+      puzzle = whole.without(dropped)
       expect model.works(puzzle.night, puzzle.answer)
       for order in puzzle.night.orders_left() {
         expect puzzle.night.jobs_of(order).map(job => puzzle.answer[job])

@@ -32,7 +32,10 @@ pub const help = """
     A 4:30      start order A at 4:30, with every wait as short as it can be
     A1 +5       move a job later, or sooner with -5. A +5 moves the whole order
     clear A1    take back the time of a job or an order. clear alone takes all
-    undo        take back your last line of moves, or a change of night
+    drop C      take an order off the list, and forget its times. You can drop
+                two at most, as in drop A C, and must keep one
+    restore C   bring back a dropped order, with no times
+    undo        take back your last line that changed times, drops or the night
     chart       draw the night. So does an empty line
     show        draw the night, with all the cards
     hint        see a chain of jobs with no slack, or why you're stuck
