@@ -2,6 +2,7 @@
 import ./clock { Minute }
 import ./commands { Command, Move }
 import ./night { Orders, Plan }
+import ./progress { Attempt, Progress }
 import ./puzzles { Puzzle }
 import ./rules
 import ./screens { Lines, good_news, paragraph, stack }
@@ -9,12 +10,17 @@ import ./screens { Lines, good_news, paragraph, stack }
 // `puzzle` is what's left of `whole` after the drops, and the plan has times for just its jobs.
 type Board { whole: Frozen<Puzzle>, puzzle: Frozen<Puzzle>, plan: Plan }
 
-pub type Game { board: Board, past: List<Board> = [] }
+pub type Game { board: Board, past: List<Board> = [], progress: Progress }
 
-fn Board.new(number: puzzles.Number) -> Board {
+// Sets out a night as it was left.
+fn Board.new(number: puzzles.Number, progress: Progress) -> Board {
   whole = Frozen.of(Puzzle(number))
-  Board { whole, puzzle: whole, plan: whole.night.blank_plan() }
+  attempt = progress.attempts.get(number)
+    else return Board { whole, puzzle: whole, plan: whole.night.blank_plan() }
+  Board { whole, puzzle: Frozen.of(whole.without(attempt.dropped)), plan: attempt.plan }
 }
+
+fn Board.attempt(self) -> Attempt { Attempt { dropped: @puzzle.night.dropped, plan: @plan } }
 
 fn Board.with_drops(self, dropped: Orders) -> Board {
   puzzle = Frozen.of(@whole.without(dropped))
@@ -32,9 +38,15 @@ fn Board.order_list(self) -> Lines { screens.order_list(@puzzle, @plan) }
 
 fn Board.progress(self) -> Lines { screens.progress(@puzzle.night, @plan) }
 
-pub fn Game.new(number: puzzles.Number) -> Game { Game { board: Board(number) } }
+fn Board.show(self) -> Lines { stack([@order_list(), @progress()]) }
+
+pub fn Game.new(number: puzzles.Number) -> Game {
+  Game { board: Board(number, Progress {}), progress: Progress {} }
+}
 
 pub fn Game.introduction(self) -> Lines {
+  if @board.attempt().is_started() { return @board.show() }
+
   example = "A1 {clock.format(@board.puzzle.night.arrival)}"
   stack([@board.order_list(), ["Type a job and its start time, as in {example}."]])
 }
@@ -42,16 +54,22 @@ pub fn Game.introduction(self) -> Lines {
 // Shows the cards of the orders that have changed, and then the night.
 fn Game.changes_since(self, before: Board) -> Lines {
   night = @board.puzzle.night
-  if before.puzzle.number != @board.puzzle.number {
-    return stack([@board.order_list(), @board.progress()])
-  }
+  if before.puzzle.number != @board.puzzle.number { return @board.show() }
 
   orders = night.orders().filter(order => before.times_of(order) != @board.times_of(order))
   stack([screens.cards_of(night, @board.plan, orders), @board.progress()])
 }
 
+// Every change of the board comes through here. It returns the board that was there.
+fn Game.set_board(edit self, take board: Board) -> Board {
+  @progress.record(board.puzzle.number, board.attempt())
+  replace(edit @board, board)
+}
+
 fn Game.advance(edit self, take board: Board) {
-  if board != @board { @past.push(replace(edit @board, board)) }
+  if board == @board { return }
+  before = @set_board(board)
+  @past.push(before)
 }
 
 fn Game.play(edit self, moves: [Move]) -> Lines {
@@ -68,12 +86,12 @@ fn Game.set_drops(edit self, dropped: Orders) -> Lines {
 
 fn Game.undo(edit self) -> Lines {
   board = @past.pop() else return ["There's nothing to undo."]
-  undone = replace(edit @board, board)
+  undone = @set_board(board)
   @changes_since(undone)
 }
 
 fn Game.go_to(edit self, number: puzzles.Number) -> Lines {
-  @advance(Board(number))
+  @advance(Board(number, @progress))
   @introduction()
 }
 
@@ -85,7 +103,7 @@ fn Game.obey(edit self, command: Command) -> Lines? {
     :moves(moves) => @play(moves)
     :set_drops(dropped) => @set_drops(dropped)
     :go_to(number) => @go_to(number)
-    :simple(:show) => stack([@board.order_list(), @board.progress()])
+    :simple(:show) => @board.show()
     :simple(:chart) => @board.progress()
     :simple(:undo) => @undo()
     :simple(:hint) => screens.hint(@board.puzzle.night, @board.plan)

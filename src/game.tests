@@ -383,3 +383,31 @@ test "with orders dropped, hints lead from bad times to a win, and name no dropp
   expect game.say("chart").contains(victory)
   expect model.works(game.board.puzzle.night, game.board.plan)
 }
+
+test "each night keeps its times and drops, and opens as show prints it" {
+  var game = Game(1)
+  _ = game.say("A1 5:10")
+  first = game.say("show")
+  expect game.say("night 12").ends_with("Type a job and its start time, as in A1 4:10.")
+  _ = game.say("drop A")
+  twelfth = game.say("show")
+  expect twelfth.contains("A Apple turnovers (dropped)\nB Custard tarts\n")
+
+  expect game.say("night 1") == first
+  _ = game.say("night 11")
+  expect game.say("next") == twelfth
+  expect game.say("night 12") == twelfth
+  expect game.say("undo").starts_with("Night 11")
+  expect game.say("undo") == first
+}
+
+test "a night whose times and drops are all taken back opens as a new one" {
+  var game = Game(2)
+  fresh = game.introduction().join("\n")
+  for line in each("A1 5:00; clear", "A1 5:00; undo", "drop A; restore A").split(';') {
+    _ = game.say(line)
+  }
+
+  _ = game.say("night 3")
+  expect game.say("night 2") == fresh
+}

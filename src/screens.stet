@@ -40,7 +40,8 @@ pub const help = """
     show        draw the night, with all the cards
     hint        see a chain of jobs with no slack, or why you're stuck
     answer      give up, and see a working schedule
-    nights      list the nights. Choose with night 3, or next
+    nights      list the nights. Choose with night 3, or next. Each night
+                keeps its times and drops when you leave it
     quit        go home
   """
 
