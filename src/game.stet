@@ -2,7 +2,7 @@
 import ./clock { Minute }
 import ./commands { Command, Move }
 import ./night { Orders, Plan }
-import ./progress { Attempt, Progress }
+import ./progress { Progress }
 import ./puzzles { Puzzle }
 import ./rules
 import ./screens { Lines, good_news, paragraph, stack }
@@ -19,8 +19,6 @@ fn Board.new(number: puzzles.Number, progress: Progress) -> Board {
     else return Board { whole, puzzle: whole, plan: whole.night.blank_plan() }
   Board { whole, puzzle: Frozen.of(whole.without(attempt.dropped)), plan: attempt.plan }
 }
-
-fn Board.attempt(self) -> Attempt { Attempt { dropped: @puzzle.night.dropped, plan: @plan } }
 
 fn Board.with_drops(self, dropped: Orders) -> Board {
   puzzle = Frozen.of(@whole.without(dropped))
@@ -45,7 +43,7 @@ pub fn Game.new(number: puzzles.Number) -> Game {
 }
 
 pub fn Game.introduction(self) -> Lines {
-  if @board.attempt().is_started() { return @board.show() }
+  if @progress.attempts.has(@board.puzzle.number) { return @board.show() }
 
   example = "A1 {clock.format(@board.puzzle.night.arrival)}"
   stack([@board.order_list(), ["Type a job and its start time, as in {example}."]])
@@ -62,7 +60,7 @@ fn Game.changes_since(self, before: Board) -> Lines {
 
 // Every change of the board comes through here. It returns the board that was there.
 fn Game.set_board(edit self, take board: Board) -> Board {
-  @progress.record(board.puzzle.number, board.attempt())
+  @progress.record(board.puzzle.number, board.puzzle.night, board.plan)
   replace(edit @board, board)
 }
 
@@ -108,7 +106,7 @@ fn Game.obey(edit self, command: Command) -> Lines? {
     :simple(:undo) => @undo()
     :simple(:hint) => screens.hint(@board.puzzle.night, @board.plan)
     :simple(:answer) => screens.answer(@board.puzzle)
-    :simple(:nights) => screens.nights()
+    :simple(:nights) => screens.nights(@progress)
     :simple(:next) => {
       @go_to(@board.puzzle.number.checked_add(1) else commands.refuse("That was the last night."))
     }

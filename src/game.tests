@@ -257,7 +257,8 @@ test "a job has to leave time for the steps before it, once the bakers are in" {
     """
   expect game.judge("A3 5:40") == "No clashes so far. Still to place: A1 A2"
   expect game.judge("A1 5:10") == "No clashes so far. Still to place: A2"
-  expect game.say("A2 5:25").contains(victory)
+  won = game.say("A2 5:25")
+  expect won.contains(victory) and won.ends_with("Type next for another night.\nStars: 3 of 3.")
 }
 
 test "clashes across jobs with no time are listed by job, before the overlaps" {
@@ -327,6 +328,7 @@ test "a drop can win, and undo brings the order back with its times" {
         (_/_/_/_/_/_/_/_)
 
     Ben puts out the scones, and Ana opens the door. Type next for another night.
+    Stars: 2 of 3.
     """)
   expect game.say("hint") == "Your schedule works. Type next for another night."
   expect game.say("drop B") == "You can drop two orders at most, and must keep one."
@@ -410,4 +412,55 @@ test "a night whose times and drops are all taken back opens as a new one" {
 
   _ = game.say("night 3")
   expect game.say("night 2") == fresh
+}
+
+fn Game.listing(edit self, number: Int) -> Text {
+  @say("nights").lines().first_where(line => line.starts_with("  night {number} ")) else ""
+}
+
+test "the victory gives the stars of the schedule on the board, and a night keeps its best" {
+  var game = Game(3)
+  _ = game.say("drop A C")
+  expect game.listing(3) == "  night 3  Who has the bowl?  (started)"
+  expect game.say("B 4:00").ends_with("\nStars: 1 of 3.")
+  expect game.listing(3) == "  night 3  Who has the bowl?  *"
+  _ = game.say("restore C")
+  expect game.say("C 5:00").ends_with("\nStars: 2 of 3.")
+  expect game.say("drop B").ends_with("\nStars: 1 of 3.")
+  expect game.listing(3) == "  night 3  Who has the bowl?  **"
+  while game.say("undo") != "There's nothing to undo." {}
+  expect game.listing(3) == "  night 3  Who has the bowl?  **"
+}
+
+test "the answer, a hint, and a schedule that only works partway through a line earn no stars" {
+  var game = Game(1)
+  for line in ["answer", "hint", "A 5:10 A9 5:00", "A 5:10 A3 +1", "undo"] { _ = game.say(line) }
+  expect game.listing(1) == "  night 1  Just the scones"
+}
+
+test "later nights are listed in order if they have a mark" {
+  var game = Game(1)
+  for line in "A1 5:10; night 12; drop A; night 10; night 9; B1 4:00; night 1; night 12; undo; A 5:10; clear; next".split(
+    ';'
+  ) {
+    _ = game.say(line)
+  }
+
+  expect game.say("nights") == """
+      night 1  Just the scones  ***
+      night 2  One oven, two heats
+      night 3  Who has the bowl?
+      night 4  Room for two
+      night 5  Only four hands
+      night 6  Market day
+      night 7  The wedding breakfast
+      night 9  Whatever they order  (started)
+      night 12  Whatever they order  (started)
+    From night 8 on, four to six orders are drawn, so a list can come up again.
+    """
+  _ = game.say("night 12")
+  _ = game.type_in(game.board.puzzle.answer)
+  _ = game.say("night 9")
+  _ = game.say("clear")
+  expect game.say("nights").contains("breakfast\n  night 12  Whatever they order  **\nFrom night 8")
 }

@@ -61,7 +61,12 @@ const first_week: List<OrderList> = [
   },
 ]
 
-pub fn first_week_titles() -> List<Text> { first_week.map(list => list.title) }
+pub const first_week_size: Size = first_week.size
+
+const drawn_title = "Whatever they order"
+
+// This is much quicker than making the puzzle.
+pub fn title_of(number: Number) -> Text { first_week.get(number - 1)?.title else drawn_title }
 
 // Has the bakers come in at the last five-minute mark that leaves a working schedule.
 fn tightest(number: Number, list: OrderList) -> Puzzle? {
@@ -87,7 +92,7 @@ fn draw(number: Number) -> Puzzle {
   order_count = rng.between(4, 6)
   loop {
     dishes = rng.sample(Dish.all, order_count).sorted_by(dish => dish.title)
-    list = OrderList { title: "Whatever they order", bowls: 2, shelves: rng.between(2, 3), dishes }
+    list = OrderList { title: drawn_title, bowls: 2, shelves: rng.between(2, 3), dishes }
     if tightest(number, list) is some(puzzle) and is_crowded(puzzle.night) { return puzzle }
   }
 }

@@ -6,6 +6,7 @@ import ./clock { Minute, format }
 import ./explain
 import ./hints { Hint }
 import ./night { Night, bakers }
+import ./progress { Progress, full_stars, stars_for }
 import ./puzzles { Puzzle }
 import ./referee
 import ./rules
@@ -27,6 +28,7 @@ pub const help = """
     The oven takes a tray on each shelf, and they must all want the same heat.
     Each wait has limits. An order's last wait ends when the shop opens at 6:00.
     A card's times in brackets go by that order alone, and ignore the others.
+    A working schedule earns three stars, less one for each dropped order.
   The commands
     A1 4:30     start job A1 at 4:30. A line can have several: A1 430 B2 515
     A 4:30      start order A at 4:30, with every wait as short as it can be
@@ -40,8 +42,8 @@ pub const help = """
     show        draw the night, with all the cards
     hint        see a chain of jobs with no slack, or why you're stuck
     answer      give up, and see a working schedule
-    nights      list the nights. Choose with night 3, or next. Each night
-                keeps its times and drops when you leave it
+    nights      list the nights and their best stars. Choose with night 3, or
+                next. Each night keeps its times and drops when you leave it
     quit        go home
   """
 
@@ -94,6 +96,7 @@ fn victory(night: Night) -> Lines {
     explain.listing(night.orders_left().map(order => night.dishes[order].title.lower_ascii()))
   ["     (   )   (   )", good_news, "    (_/_/_/_/_/_/_/_)", ""]
     + paragraph("Ben puts out the {dishes}, and Ana opens the door. Type next for another night.")
+    + ["Stars: {stars_for(night)} of {full_stars}."]
 }
 
 fn no_hint_needed() -> Lines { ["Your schedule works. Type next for another night."] }
@@ -177,9 +180,18 @@ pub fn answer(puzzle: Puzzle) -> Lines {
   stack([lines, chart.draw(night, puzzle.answer)])
 }
 
-pub fn nights() -> Lines {
-  titles = puzzles.first_week_titles()
-  List.filled_by(titles.size, index => "  night {index + 1}  {titles[index]}") + [
-    "From night {titles.size + 1} on, four to six orders are drawn, so a list can come up again.",
-  ]
+fn night_line(done: Progress, number: puzzles.Number) -> Text {
+  line = "  night {number}  {puzzles.title_of(number)}"
+  if done.stars.get(number) is some(stars) { return "{line}  {"*".repeat(stars)}" }
+  if done.attempts.has(number) { "{line}  (started)" } else { line }
+}
+
+pub fn nights(done: Progress) -> Lines {
+  week = puzzles.first_week_size
+  var numbers = List.filled_by(week, index => puzzles.Number(index + 1))
+  numbers += done.stars.keys() + done.attempts.keys()
+  numbers.sort()
+  numbers.dedup()
+  numbers.map(number => night_line(done, number))
+    + ["From night {week + 1} on, four to six orders are drawn, so a list can come up again."]
 }

@@ -118,7 +118,7 @@ test "parts are stacked with one blank line between them, and empty ones are lef
 
 test "the list of nights doesn't promise each its own orders, since a drawn list can come up again" {
   expect Puzzle(18).night == Puzzle(24).night
-  expect nights().last()
+  expect nights(Progress {}).last()
     == "From night 8 on, four to six orders are drawn, so a list can come up again."
 }
 
