@@ -10,7 +10,7 @@ import ./screens { Lines, good_news, paragraph, stack }
 // `puzzle` is what's left of `whole` after the drops, and the plan has times for just its jobs.
 type Board { whole: Frozen<Puzzle>, puzzle: Frozen<Puzzle>, plan: Plan }
 
-pub type Game { board: Board, past: List<Board> = [], progress: Progress }
+pub type Game { board: Board, past: List<Board> = [], pub readonly progress: Progress }
 
 // Sets out a night as it was left.
 fn Board.new(number: puzzles.Number, progress: Progress) -> Board {
@@ -38,8 +38,10 @@ fn Board.progress(self) -> Lines { screens.progress(@puzzle.night, @plan) }
 
 fn Board.show(self) -> Lines { stack([@order_list(), @progress()]) }
 
-pub fn Game.new(number: puzzles.Number) -> Game {
-  Game { board: Board(number, Progress {}), progress: Progress {} }
+pub fn Game.new(number: puzzles.Number, take progress: Progress = Progress {}) -> Game {
+  board = Board(number, progress)
+  progress.record(board.puzzle.number, board.puzzle.night, board.plan)
+  Game { board, progress }
 }
 
 pub fn Game.introduction(self) -> Lines {

@@ -464,3 +464,26 @@ test "later nights are listed in order if they have a mark" {
   _ = game.say("clear")
   expect game.say("nights").contains("breakfast\n  night 12  Whatever they order  **\nFrom night 8")
 }
+
+test "a game goes on from what was saved, with nothing to undo" {
+  var game = Game(3)
+  for line in ["drop A C", "B 4:00", "night 2", "drop A", "B1 5:07"] { _ = game.say(line) }
+  saved = progress.decode(game.progress.encode()) else panic("the saved game was refused")
+
+  var resumed = Game(saved.night, saved)
+  expect resumed.introduction().join("\n") == game.say("show")
+  expect resumed.say("undo") == "There's nothing to undo."
+  for line in ["nights", "night 3", "restore A"] { expect resumed.say(line) == game.say(line) }
+}
+
+test "no damage to one byte of a saved game makes a game that can't be played" {
+  var game = Game(3)
+  for line in ["drop A C", "B 4:00", "night 2", "drop A", "B1 5:07"] { _ = game.say(line) }
+  var bytes = game.progress.encode().into_bytes()
+  bytes[each(0..bytes.size)] = each("0129,-".bytes)
+  saved = progress.decode(bytes) else return
+  for number in saved.marked_nights() {
+    var resumed = Game(number, saved)
+    expect resumed.say("show").starts_with("Night {number}: ")
+  }
+}

@@ -188,10 +188,8 @@ fn night_line(done: Progress, number: puzzles.Number) -> Text {
 
 pub fn nights(done: Progress) -> Lines {
   week = puzzles.first_week_size
-  var numbers = List.filled_by(week, index => puzzles.Number(index + 1))
-  numbers += done.stars.keys() + done.attempts.keys()
-  numbers.sort()
-  numbers.dedup()
+  later = done.marked_nights().keys().filter(number => number > week).sorted()
+  numbers = List.filled_by(week, index => puzzles.Number(index + 1)) + later
   numbers.map(number => night_line(done, number))
     + ["From night {week + 1} on, four to six orders are drawn, so a list can come up again."]
 }
