@@ -1,5 +1,7 @@
 stet 55 sha384:26ddffcae810c9e652173bd82c143449b901fbec22662ef3d37be99e9c436ea6b13803723d2f2c6d0cbd96cded67af8a
 
-// The game uses no files, hosts or other programs.
+// The game uses no hosts or other programs, and no file but the one that --save names.
 limits src/main.stet
+  may edit $--save
   may run nothing
+  only src/save_file may use system.any_path

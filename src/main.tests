@@ -1,5 +1,8 @@
 // These tests run the real main on a simulated machine.
-import server/scenarios { becomes_true, run_command, start_command }
+import server/scenarios {
+  CommandResult, HostProcess, becomes_true, main_host, read_file, run_command, start_command,
+  write_file,
+}
 
 fn with_game(scene: fn()) { scenarios.run(main, autostart: false, scene) }
 
@@ -20,5 +23,147 @@ test "the command line chooses the night, and the game ends with its input" with
     expect played.exit_code == 0 and played.stdout.contains("Night 3: Who has the bowl?")
     expect played.stdout.contains("night 7  The wedding breakfast")
     expect run_command("0").exit_code == 2
+  })
+}
+
+// What a run prints after the welcome.
+fn played(arguments: Str, input: Str = "") -> Text {
+  run = run_command(arguments, input)
+  expect run.exit_code == 0
+  run.stdout.strip_prefix("{screens.welcome}\n\n") else panic("there's no welcome")
+}
+
+// Types a line, and returns its reply.
+fn say(game: HostProcess, line: Str) -> Text {
+  before = game.stdout().size
+  game.type_text("{line}\n")
+  expect becomes_true(1s, () => game.stdout().size > before)
+  game.stdout()[before..]
+}
+
+fn start_game(arguments: Str) -> HostProcess {
+  game = start_command(arguments)
+  expect becomes_true(1s, () => game.stdout().contains("\nNight "))
+  game
+}
+
+fn quit(game: HostProcess) {
+  game.type_text("quit\n")
+  expect game.wait_for_exit(1s) == 0
+}
+
+// A simulated machine starts with one empty folder, and no files.
+fn files() -> List<Text> {
+  entries = main_host().run_function(() => io.list(".") catch _ { panic("there's no listing") })
+  entries.filter(entry => entry.stat.kind == :file).map(entry => "{entry.name}")
+}
+
+test "a saved game opens on its night, with every night's times, drops and stars" with scenarios {
+  with_game(() => {
+    moves = """
+      A1 3:45 A2 4:30 A3 5:10 B1 4:30 B2 5:10 B3 5:35 C1 5:10 C2 5:25 C3 5:40
+      drop B
+      night 2
+      drop A
+      B1 5:07
+      """
+    first = played("--save game 3", moves)
+    expect first == played("3", moves)
+
+    second = played("--save game", "undo\nnights\nnight 3")
+    expect second.starts_with("Night 2: One oven, two heats\n")
+    expect second.contains("Still to place: B2 B3\n\nThere's nothing to undo.\n\n")
+    expect second.contains("two heats  (started)\n  night 3  Who has the bowl?  ***\n")
+    expect second.ends_with("\nStars: 2 of 3.\n\n")
+    expect first + second.replace("There's nothing to undo.\n\n", "")
+      == played("3", "{moves}\nshow\nnights\nnight 3")
+    expect played("--save game").starts_with("Night 3: ")
+    expect files() == ["game"]
+  })
+}
+
+test "a starting night is saved, and keeps the other nights" with scenarios {
+  with_game(() => {
+    if each(true, false) { write_file("game", "") }
+    expect played("--save game", "A 5:10") == played("", "A 5:10")
+    expect played("--save game 12", "undo") == played("12", "undo")
+    expect played("--save game") == played("12")
+    expect played("--save game 1").ends_with("\nStars: 3 of 3.\n\n")
+  })
+}
+
+test "without --save, no file is written" with scenarios {
+  with_game(() => {
+    _ = played("", "A 5:10")
+    expect files().is_empty()
+  })
+}
+
+test "in a missing folder, play goes on, and each screen says that it's not saved" with scenarios {
+  with_game(() => {
+    screen = played("--save nowhere/game 2", "drop A\ndrop B")
+    expect screen.replace("Not saved.\n\n", "") == played("2", "drop A\ndrop B")
+    expect screen.contains("as in A1 4:55.\n\nNot saved.\n\nA Muffins (dropped)\n")
+    expect screen.ends_with(
+      "B3\n\nNot saved.\n\nYou can drop two orders at most, and must keep one.\n\nNot saved.\n\n"
+    )
+    expect played("--save nowhere/game 1") == played("") + "Not saved.\n\n"
+    expect played("--save nowhere/game", "A 5:10") == played("", "A 5:10") + "Not saved.\n\n"
+  })
+}
+
+fn expect_refused(name: Str, reason: Str) {
+  before = read_file(name)
+  expect run_command("--save {name} 2", input: "A 5:10")
+    == CommandResult { exit_code: 1, stderr: "{name} {reason}\n" }
+  expect read_file(name) == before
+}
+
+test "a file that isn't a saved game is refused, and left as it is" with scenarios {
+  with_game(() => {
+    write_file("list.txt", "flour\neggs\n")
+    expect_refused("list.txt", "isn't a saved game")
+
+    _ = played("--save game", "A 5:10")
+    whole = read_file("game") else panic("nothing was saved")
+    write_file("cut", whole[..whole.size - 1])
+    expect_refused("cut", "isn't a saved game")
+
+    write_file("folder/game", whole)
+    expect_refused("folder", "isn't a saved game")
+
+    main_host().edit_disk(disk => disk.denied = ["game"])
+    expect_refused("game", "isn't a saved game")
+  })
+}
+
+test "a file is in use from the start of a game to its end, and other files aren't" with scenarios {
+  with_game(() => {
+    game = start_game("--save game")
+    expect_refused("game", "is in use")
+    expect say(game, "A 5:10").ends_with("Stars: 3 of 3.\n\n")
+    expect_refused(each("game", "./game"), "is in use")
+    expect played("--save other 2") == played("2")
+
+    game.signal(:kill)
+    _ = game.wait_for_exit(1s)
+    expect played("--save game").ends_with("Stars: 3 of 3.\n\n")
+  })
+}
+
+test "saving is tried on each line until it works again" with scenarios {
+  with_game(() => {
+    game = start_game("--save game 2")
+    before = read_file("game")
+    scenarios.set_disk_fault(each(:full, :error))
+    expect say(game, "drop A").ends_with("B1 B2 B3\n\nNot saved.\n\n")
+    expect say(game, "flour").ends_with("the commands.\n\nNot saved.\n\n")
+    expect read_file("game") == before and files() == ["game"]
+    expect_refused("game", "is in use")
+
+    scenarios.set_disk_fault(:ok)
+    shown = say(game, "show")
+    quit(game)
+    expect played("--save game") == shown
   })
 }

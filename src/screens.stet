@@ -45,7 +45,15 @@ pub const help = """
     nights      list the nights and their best stars. Choose with night 3, or
                 next. Each night keeps its times and drops when you leave it
     quit        go home
+  Coming back
+    Start the game with --save FILE, and each change is saved as you make it:
+    every night's times, drops and stars, and the night that you're on. It opens
+    on that night unless you give another. undo only goes back through this run.
+    If saving fails, play goes on, and each screen says so until it works again.
+    The game won't start if the file isn't a saved game, or another game has it.
   """
+
+pub const not_saved = "Not saved."
 
 // Wraps a sentence or two. `lead` goes before the first line, and the rest line up with it.
 pub fn paragraph(text: Str, lead: Str = "") -> Lines {

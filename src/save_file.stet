@@ -1,0 +1,103 @@
+// Keeps the player's progress in a file, which one game has at a time.
+//
+// The lock is on the file itself, so it holds whatever name a second game gives. A save puts a new
+// file at the name, and `io.save` would leave that unlocked for a moment. So this module takes the
+// steps of a save itself, and locks the new file before it has the name.
+import io
+import system
+import ./progress { Progress }
+
+pub table Refusal | message: Str {
+  not_a_game      | "isn't a saved game"
+  in_use          | "is in use"
+}
+
+data NotSaved {}
+
+pub type SaveFile {
+  path: Path,
+  locked: io.File?,  // none if it can't be written, as in a missing folder
+  saved: Progress?,  // what the file is sure to hold, or none if a save is due
+}
+
+fn has_name(file: io.File, path: Path) -> Bool {
+  io.stat(path) is some(named) and named.is_same_file(file.stat())
+}
+
+// Makes the file if it's missing. Fails with `busy` if another game has it.
+fn lock(path: Path) -> io.File {
+  loop {
+    file = io.open_to_write(path, durable: false)
+    file.lock(0s)
+
+    // If not, another game has just saved, and this is the file that it let go of.
+    if has_name(file, path) { return file }
+  }
+}
+
+// A file that can't be written can still be played, unless another game has it.
+fn lock_if_writable(path: Path) -> io.File? {
+  lock(path) catch e {
+    if e.reason is :busy { fail e }
+    if io.stat(path) is not none { io.open(path).lock(0s, shared: true) }
+    none
+  }
+}
+
+pub fn open(path: Path) -> (SaveFile, Progress) fails Refusal {
+  {
+    if io.stat(path) is some(stat) and stat.kind != :file { fail Refusal.not_a_game }
+    locked = lock_if_writable(path)
+    contents = io.read(path) catch io.Error { reason: :missing | :not_folder, .. } { [] }
+    found = progress.decode(contents) else fail Refusal.not_a_game
+    (SaveFile { path, locked, saved: found }, found)
+  } catch io.Error(e) {
+    fail if e.reason is :busy { Refusal.in_use } else { Refusal.not_a_game }
+  }
+}
+
+// Returns a new, locked file that's safely on the disk beside `path`, under a hidden name.
+fn write_draft(folder: system.OpenFile, path: Path, contents: [u8]) -> io.File {
+  name = path.name() else fail NotSaved {}
+  :ok(handle) = Disk.draft(folder, name.bytes, :writable, none) else fail NotSaved {}
+  draft = io.File.of(handle, path.display())
+  {
+    draft.lock(0s)
+    draft.add(contents)
+    draft.sync()
+  } catch e {
+    _ = Disk.unlink(draft.handle)  // If this fails too, the next save removes it.
+    fail e
+  }
+
+  draft
+}
+
+fn SaveFile.write(edit self, contents: [u8]) {
+  if @locked is none { fail NotSaved {} }
+
+  // A link stays, and the file that it leads to is replaced.
+  target = match Disk.save_target(@path) {
+    :same => copy @path
+    :other(linked) => system.any_path(linked)
+  }
+
+  :ok(folder) = Disk.open_to_change(:path(target)) else fail NotSaved {}
+  draft = write_draft(folder, target, contents)
+  :done = Disk.publish(draft.handle, even_if_canceled: true, stays_open: true) else fail NotSaved {}
+  @locked = draft
+  io.sync_parent(target)
+}
+
+// Has the next `keep` save, even if nothing has changed.
+pub fn SaveFile.mark_unsaved(edit self) { @saved = none }
+
+// Saves the progress unless it's saved already. Returns false if that fails.
+pub fn SaveFile.keep(edit self, now: Progress) -> Bool {
+  if @saved == now { return true }
+
+  @mark_unsaved()
+  @write(now.encode()) catch _ { return false }
+  @saved = now
+  true
+}
