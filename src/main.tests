@@ -1,4 +1,5 @@
 // These tests run the real main on a simulated machine.
+import file_details
 import server/scenarios {
   CommandResult, HostProcess, becomes_true, main_host, read_file, run_command, start_command,
   write_file,
@@ -165,5 +166,83 @@ test "saving is tried on each line until it works again" with scenarios {
     shown = say(game, "show")
     quit(game)
     expect played("--save game") == shown
+  })
+}
+
+fn on_disk(change: fn() fails io.Error) {
+  main_host()
+    .run_function(() => change() catch e { panic("the scene's disk can't be changed: {e}") })
+}
+
+test "saving starts once a missing folder is made, and goes on if that's removed and made again"
+    with scenarios {
+  with_game(() => {
+    game = start_game("--save home/game 2")
+    for line in ["drop A", "B1 5:07"] {
+      on_disk(() => io.remove_tree("home"))
+      expect say(game, line).ends_with("\n\nNot saved.\n\n")
+      on_disk(() => io.make_folders("home"))
+      expect not say(game, "chart").contains("Not saved.")
+      expect_refused("home/game", "is in use")
+    }
+
+    shown = say(game, "show")
+    quit(game)
+    expect played("--save home/game") == shown
+  })
+}
+
+test "saving goes on when the file is put back, or a copy of it" with scenarios {
+  with_game(() => {
+    on_disk(() => io.make_folders("home"))
+    game = start_game("--save home/game 2")
+    on_disk(() => io.rename("home", "away"))
+    expect say(game, "drop A").ends_with("\n\nNot saved.\n\n")
+    if each(true, false) {
+      on_disk(() => io.rename("away", "home"))
+    } else {
+      write_file("home/game", read_file("away/game") else panic("nothing was saved"))
+    }
+
+    shown = say(game, "show")
+    quit(game)
+    expect played("--save home/game") == shown
+  })
+}
+
+test "a game that couldn't save doesn't erase what another has saved since" with scenarios {
+  with_game(() => {
+    late = start_game("--save home/game 2")
+    on_disk(() => io.make_folders("home"))
+    other = start_game("--save home/game")
+    expect say(late, "drop A").ends_with("\n\nNot saved.\n\n")
+    _ = say(other, "A 5:10")
+    shown = say(other, "show")
+    quit(other)
+
+    expect say(late, "B 5:00").ends_with("Stars: 2 of 3.\n\nNot saved.\n\n")
+    expect played("--save home/game") == shown
+  })
+}
+
+test "a file that can't be written is played, unless another game has it" with scenarios {
+  with_game(() => {
+    game = start_game("--save game 2")
+    on_disk(() => file_details.chmod("game", 0o444))
+    expect_refused("game", "is in use")
+    quit(game)
+    expect played("--save game", "drop A") == played("2", "drop A") + "Not saved.\n\n"
+  })
+}
+
+test "a link to a saved game is the same file, and stays a link" with scenarios {
+  with_game(() => {
+    on_disk(() => file_details.make_symlink("game", "link"))
+    (name, alias) = each(("game", "link"), ("link", "game"))
+    game = start_game("--save {name}")
+    _ = say(game, "A 5:10")
+    expect_refused(alias, "is in use")
+    quit(game)
+    expect played("--save {alias}").ends_with("Stars: 3 of 3.\n\n")
   })
 }

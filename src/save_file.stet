@@ -16,8 +16,9 @@ data NotSaved {}
 
 pub type SaveFile {
   path: Path,
-  locked: io.File?,  // none if it can't be written, as in a missing folder
-  saved: Progress?,  // what the file is sure to hold, or none if a save is due
+  locked: io.File?,    // none if it hasn't been writable yet, as in a missing folder
+  contents: List<u8>,  // what this game last read there, or last tried to put there
+  saved: Progress?,    // what the file is sure to hold, or none if a save is due
 }
 
 fn has_name(file: io.File, path: Path) -> Bool {
@@ -50,7 +51,7 @@ pub fn open(path: Path) -> (SaveFile, Progress) fails Refusal {
     locked = lock_if_writable(path)
     contents = io.read(path) catch io.Error { reason: :missing | :not_folder, .. } { [] }
     found = progress.decode(contents) else fail Refusal.not_a_game
-    (SaveFile { path, locked, saved: found }, found)
+    (SaveFile { path, locked, contents, saved: found }, found)
   } catch io.Error(e) {
     fail if e.reason is :busy { Refusal.in_use } else { Refusal.not_a_game }
   }
@@ -73,8 +74,19 @@ fn write_draft(folder: system.OpenFile, path: Path, contents: [u8]) -> io.File {
   draft
 }
 
+// The name can come to lead to a file that this game hasn't locked, as when its folder turns up or
+// is put back. That file may have progress that this game never read, which a save would erase.
+fn SaveFile.renew_lock(edit self) {
+  if @locked is some(file) and has_name(file, @path) { return }
+
+  found = lock(@path)
+  contents = found.read_all()
+  if not contents.is_empty() and contents != @contents { fail NotSaved {} }
+  @locked = found
+}
+
 fn SaveFile.write(edit self, contents: [u8]) {
-  if @locked is none { fail NotSaved {} }
+  @renew_lock()
 
   // A link stays, and the file that it leads to is replaced.
   target = match Disk.save_target(@path) {
@@ -84,6 +96,7 @@ fn SaveFile.write(edit self, contents: [u8]) {
 
   :ok(folder) = Disk.open_to_change(:path(target)) else fail NotSaved {}
   draft = write_draft(folder, target, contents)
+  @contents = contents  // Even a `publish` that fails may have put it there.
   :done = Disk.publish(draft.handle, even_if_canceled: true, stays_open: true) else fail NotSaved {}
   @locked = draft
   io.sync_parent(target)
