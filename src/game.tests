@@ -487,3 +487,58 @@ test "no damage to one byte of a saved game makes a game that can't be played" {
     expect resumed.say("show").starts_with("Night {number}: ")
   }
 }
+
+// Mostly moves that help, so that nights are won with and without drops.
+fn random_line(game: Game, edit rng: random.Rng) -> Text {
+  order = rng.below(game.board.puzzle.night.dishes.size)
+  name = night.letter(order)
+  match rng.below(16) {
+    0 | 1 => "drop {name}"
+    2 | 3 => "restore {name}"
+    4 => "night {rng.between(1, 4)}"
+    5 | 6 => "undo"
+    7 => "clear {name}"
+    8 => "{name} +{rng.between(1, 9)}"
+    else => {
+      whole = game.board.whole
+      whole.night.jobs_of(order)
+        .map(job => {
+          "{whole.night.jobs[job].label} {clock.format(whole.answer[job] else panic("the answer has a gap"))}"
+        })
+        .join(" ")
+    }
+  }
+}
+
+test "in a long game, each night keeps its board and its best stars, and what's saved reads back" {
+  set_time_limit(120s)
+  var rng = random.new(each(0..4)), game = Game(3)
+  var best = Map<Int, Int>(), boards = Map<Int, Board>(), wins = Set<Int>()
+  for turn in 0..400 {
+    line = random_line(game, edit rng)
+    left = game.board.puzzle.number
+    reply = game.say(line)
+    number = game.board.puzzle.number
+    if number != left and boards.get(number) is some(board) { expect game.board == board }
+    boards[number] = game.board
+
+    if model.works(game.board.puzzle.night, game.board.plan) {
+      stars = 3 - game.say("show").count("(dropped)")
+      if reply.contains(chart.legend) { expect reply.ends_with("\nStars: {stars} of 3.") }
+      best[number] = max(best.get(number) else 0, stars)
+      wins.add(stars)
+    } else {
+      expect not reply.contains("Stars")
+    }
+
+    for listed in 1..=4 {
+      expect game.listing(listed).count("*") == (best.get(listed) else 0)
+    }
+
+    saved = progress.decode(game.progress.encode()) else panic("a saved game was refused")
+    expect Game(saved.night, saved) == Game { ..game, past: [] }
+    if turn % 50 == 49 { game = Game(saved.night, saved) }
+  }
+
+  expect wins.size == 3  // Each number of stars has to come up.
+}

@@ -1,8 +1,8 @@
 // These tests run the real main on a simulated machine.
 import file_details
 import server/scenarios {
-  CommandResult, HostProcess, becomes_true, main_host, read_file, run_command, start_command,
-  write_file,
+  CommandResult, HostProcess, becomes_true, check_concurrent, main_host, read_file, run_command,
+  start_command, write_file,
 }
 
 fn with_game(scene: fn()) { scenarios.run(main, autostart: false, scene) }
@@ -244,5 +244,57 @@ test "a link to a saved game is the same file, and stays a link" with scenarios 
     expect_refused(alias, "is in use")
     quit(game)
     expect played("--save {alias}").ends_with("Stars: 3 of 3.\n\n")
+  })
+}
+
+test "whatever fails, the file opens with what was last shown as saved, or the next line's work"
+    with scenarios {
+  set_time_limit(120s)
+  with_game(() => {
+    // Each line's reply has one chart, and leaves a different game.
+    lines = ["drop A", "B 5:00", "restore A"]
+    games = List.filled_by(lines.size + 1, count => {
+      _ = played("--save {count} 2", lines[..count].join("\n"))
+      played("--save {count}", "nights")
+    })
+
+    _ = played("--save game 2")
+    var output = ""
+    simulate(() => { output = run_command("--save game", lines.join("\n")).stdout })
+    if each(false, true) { scenarios.power_loss() }
+
+    replies = output.split_text("(two columns are five minutes)").list()[1..]
+    saved =
+      replies.find_last_where(reply => not reply.contains("Not saved.")).map(at => at + 1) else 0
+    expect games[saved..min(replies.size + 2, games.size)].has(played("--save game", "nights"))
+  })
+}
+
+test "whatever fails as a new game is first saved, the file still opens" with scenarios {
+  with_game(() => {
+    var output = ""
+    simulate(() => { output = run_command("--save game 2").stdout })
+    opened = played("--save game")
+    if output.ends_with("as in A1 4:55.\n\n") {
+      expect opened == played("2")
+    } else {
+      expect opened == played("2") or opened == played("")
+    }
+  })
+}
+
+test "two games that start at any moment take turns, and neither's progress is lost"
+    with scenarios {
+  set_time_limit(120s)
+  with_game(() => {
+    if each(false, true) { _ = played("--save game 3", "drop A") }
+    check_concurrent(
+      "--save game 1",
+      "--save game 2",
+      reads: ["--save game"],
+      busy: ["is in use"],
+      first_input: "A 5:10\nnights\n",
+      second_input: "drop A\nnights\n",
+    )
   })
 }
