@@ -11,6 +11,8 @@ import ./screens { Lines, good_news, paragraph, stack }
 type Board { whole: Frozen<Puzzle>, puzzle: Frozen<Puzzle>, plan: Plan }
 
 pub type Game { board: Board, past: List<Board> = [], pub readonly progress: Progress }
+  // What there is to save is never behind the board.
+  claim @progress.is_at(@board.puzzle.number, @board.puzzle.night, @board.plan)
 
 // Sets out a night as it was left.
 fn Board.new(number: puzzles.Number, progress: Progress) -> Board {
@@ -39,6 +41,8 @@ fn Board.progress(self) -> Lines { screens.progress(@puzzle.night, @plan) }
 fn Board.show(self) -> Lines { stack([@order_list(), @progress()]) }
 
 pub fn Game.new(number: puzzles.Number, take progress: Progress = Progress {}) -> Game {
+  claim result.progress.follows(old progress, result.board.puzzle.night, result.board.plan)
+
   board = Board(number, progress)
   progress.record(board.puzzle.number, board.puzzle.night, board.plan)
   Game { board, progress }
@@ -127,6 +131,15 @@ pub fn Game.reply(edit self, line: Str) -> Lines? {
     if commands.refuse never called and @board.is_won() {
       result is some(lines) and lines.has(good_news)
     }
+  }
+
+  // A night's stars are the most that a working schedule on its board has earned, and a line leaves
+  // every other night's times, drops and stars alone.
+  claim @progress.follows(old @progress, @board.puzzle.night, @board.plan)
+
+  // Whatever is typed, no night loses a star.
+  claim every number: puzzles.Number {
+    @progress.stars_of(number) >= (old @progress).stars_of(number)
   }
 
   // A line with a mistake in it changes nothing.

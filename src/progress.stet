@@ -4,6 +4,7 @@ import ./clock { Minute }
 import ./night { Night, Orders, Plan }
 import ./puzzles { Number, Puzzle }
 import ./referee
+import ./rules
 
 pub const full_stars = 3
 
@@ -23,7 +24,14 @@ pub Progress is Json { is_saved = true }
 // What a working schedule earns.
 pub fn stars_for(night: Night) -> Stars { full_stars - night.dropped.size }
 
-pub fn stars_earned(night: Night, plan: [Minute?]) -> Int {
+// Three stars for a working schedule, less one for each dropped order.
+pub spec fn stars_due(night: Night, plan: [Minute?]) -> Int {
+  if rules.works(night, plan) { 3 - night.dropped.size } else { 0 }
+}
+
+fn stars_earned(night: Night, plan: [Minute?]) -> Int {
+  claim result == stars_due(night, plan)
+
   if referee.accepts(night, plan) { stars_for(night) } else { 0 }
 }
 
@@ -36,7 +44,31 @@ pub fn Progress.stars_of(self, number: Number) -> Int { @stars.get(number) else 
 // The nights that have stars, a time or a drop.
 pub fn Progress.marked_nights(self) -> Set<Number> { Set.of(@stars.keys() + @attempts.keys()) }
 
+// This is the night that's being played, and its times, drops and stars are all here.
+pub spec fn Progress.is_at(self, number: Number, night: Night, plan: [Minute?]) -> Bool {
+  @night == number
+    and @stars_of(number) >= stars_due(night, plan)
+    and if @attempts.get(number) is some(attempt) {
+      attempt.plan == plan and identical(attempt.dropped, night.dropped)
+    } else {
+      night.dropped.is_empty() and every start in plan { start is none }
+    }
+}
+
+// Nothing has changed but one night, whose stars have risen just as far as this plan takes them.
+pub spec fn Progress.follows(self, before: Progress, night: Night, plan: [Minute?]) -> Bool {
+  @stars_of(@night) == max(before.stars_of(@night), stars_due(night, plan))
+    and every other: Number {
+      if other != @night {
+        @stars_of(other) == before.stars_of(other)
+          and identical(@attempts.get(other), before.attempts.get(other))
+      }
+    }
+}
+
 pub fn Progress.record(edit self, number: Number, night: Night, plan: [Minute?]) {
+  claim @is_at(number, night, plan) and @follows(old self, night, plan)
+
   @night = number
   attempt = Attempt { dropped: night.dropped, plan }
   if attempt.is_started() { @attempts[number] = attempt } else { _ = @attempts.swap_remove(number) }

@@ -24,6 +24,9 @@ pub type Puzzle {
   // Each order list has a working schedule.
   claim rules.works(@night, @answer) and @night.follows_recipes()
 
+  // Two orders are dropped at most, and never all of them.
+  claim @night.dropped.is_empty() or @night.dropped.size < min(3, @night.dishes.size)
+
 data OrderList { title: Text, bowls: Size, shelves: Size, dishes: List<Dish> }
 
 const first_week: List<OrderList> = [
@@ -106,6 +109,8 @@ pub fn Puzzle.new(number: Number) -> Puzzle {
 // Takes orders off a whole list. The arrival, the kitchen and the rest of the answer stay.
 pub fn Puzzle.without(self, dropped: Orders) -> Puzzle {
   require @night.dropped.is_empty(), @night.can_drop(dropped)
+  claim result.number == @number
+    and identical(result.night, Night { ..@night, jobs: result.night.jobs, dropped })
 
   night = Night(@night.dishes, @night.arrival, @night.bowls, @night.shelves, dropped)
   answer = night.carry_over(@night, @answer)
