@@ -18,10 +18,9 @@ Options is cli.Cli { night as "NIGHT", save as "--save FILE" }
 fn print(lines: [Text]) { Console.print("{lines.join("\n")}\n") }
 
 // Saves first, so that a screen never shows what a kill could still lose.
-fn show(lines: [Text], game: Game, edit file: SaveFile?) {
+fn show(lines: screens.Lines, game: Game, edit file: SaveFile?) {
   is_unsaved = if edit file is some(open) { not open.keep(game.progress) } else { false }
-  print(lines)
-  if is_unsaved { print([screens.not_saved]) }
+  print(screens.stack([lines, if is_unsaved { [screens.not_saved] } else { [] }]))
 }
 
 fn main() -> u8 {
