@@ -4,9 +4,10 @@ A scheduling puzzle for the terminal. Ana and Ben have a list of loaves and past
 and one oven. You give each job a start time, so that no dough spoils and everything is warm when
 the shop opens at six. There's a week of order lists, and one is drawn for each night after that.
 
-    stet build      # writes tmp/main
-    tmp/main        # starts on night 1
-    tmp/main 2      # starts on night 2
+    stet build              # writes tmp/main
+    tmp/main                # starts on night 1
+    tmp/main 2              # starts on night 2
+    tmp/main --save bakery  # keeps your progress in that file, and starts where you left off
 
 `A1 4:55` starts a job, `A 4:55` starts a whole order with its shortest waits, and `A1 +5` moves a
 job. `hint` shows a chain of jobs with no slack left, and says if your times are a dead end. `help`
@@ -29,17 +30,45 @@ has the rest. On night 2, `A 5:00 B 5:00` draws this, below the two recipe cards
     ! No bowl: from 5:00 to 5:15, A1 and B1 each need one, and the kitchen has 1.
     ! Two heats: from 5:30 to 5:45, A3 needs 180 and B3 needs 220.
 
+## Drops and stars
+`drop C` takes an order off tonight's list and forgets its times, and `restore C` brings it back,
+unplaced. Both take several letters. You can drop two orders at most, and must keep one. A dropped
+order has no part in the chart, clashes, hints, `answer` or victory, and its jobs can't be moved.
+Letters, the arrival and the kitchen don't change. `undo` takes a drop or a restore back, and
+`clear` alone leaves drops.
+
+A working schedule earns three stars, less one for each dropped order. Each night keeps its best,
+even through `undo`. `nights` shows those, or "(started)" for a night with just a time or a drop,
+and lists the later nights that have either mark.
+
+## Coming back
+Each night keeps its times and drops when you leave it. `undo` goes back through moves and changes
+of night, within this run only.
+
+`--save FILE` keeps every night's times, drops and stars, and the night that you're on. The game
+opens on that night unless you give another. A missing or empty file is a new game. Without the
+option, no file is read or written.
+
+Each change is saved before its screen is printed, so a kill can lose only a line that wasn't
+answered. If saving fails, play goes on, and each screen ends with "Not saved." until it works
+again. In two cases the game prints only an error, exits with 1, and leaves the file as it is:
+- `FILE isn't a saved game`: it can't be read, is cut short, or holds something that the game
+  couldn't have saved. Checking takes about a second for every 130 drawn nights in it.
+- `FILE is in use`: another running game has it.
+
 ## What's proved
 The proofs are about answers that the game gives. That it always gives one, with no panic and no
 endless search, is only tested, except that judging a schedule and following a chain never panic.
-They stop at the values that the screens are made from, and don't cover the printed words.
+They stop at the values that the screens are made from, and don't cover the printed words. All that's
+said of schedules, clashes and hints holds with orders dropped too, for the orders that are left.
 
 **The rules**
 - The referee accepts every working schedule, and no other. In a working schedule (src/rules.stet),
   every job has a time, no minute needs more than two bakers or more bowls or shelves than there
   are, the trays in the oven all want one heat, and every wait is within its recipe's limits.
 - In such a schedule, each order's steps come in turn, after the bakers arrive, and end by six.
-- A night's jobs are its recipes' steps, all of them and in order.
+- A night's jobs are its recipes' steps, all of them and in order. A dropped order has none.
+- Two orders are dropped at most, and never all of them.
 - The referee reports a clash exactly when the times so far break one of those rules, or leave too
   little or too much time for an order's jobs that have no time yet. Each clash is real: that rule
   is broken, by those jobs, in each of those minutes, with that wait or past that limit.
@@ -58,9 +87,18 @@ They stop at the values that the screens are made from, and don't cover the prin
 - Whatever you type, the game shows neither the victory screen nor "Your schedule works" unless the
   times on the board work. The claim names the two functions that make those, and so wouldn't
   notice the same words coming from somewhere else.
-- When a line of moves leaves a working schedule, the reply has the line that says you've won. So
-  do the replies to `chart` and `show`.
+- When a line of moves, drops or restores leaves a working schedule, the reply has the line that
+  says you've won. So do the replies to `chart` and `show`.
 - A line whose commands or moves are refused changes nothing.
+
+**Stars and progress**
+- If a line leaves a working schedule on the board, that night's stars rise to three less its drops,
+  unless they're higher already. Nothing else that you type changes any night's stars, so they never
+  go down.
+- A line changes no times or drops but those of the night that it leaves you on.
+- The progress that's kept for saving always has the night that you're on, with the times and drops
+  on its board and at least the stars that those earn. Getting it to the file and back is only
+  tested.
 
 **Hints**
 - The search misses no schedule. So a hint reports a dead end exactly when no working schedule keeps
@@ -80,6 +118,7 @@ They stop at the values that the screens are made from, and don't cover the prin
 It's proved that these checks can't be skipped.
 - The search returns a schedule only once the referee has accepted it. So each night that's offered
   has a working schedule, and a hint's times come from one.
+- The answer still works once orders are dropped, so a shorter list has a working schedule too.
 - The job to try is in the chain that's shown.
 
 ## What's only tested
@@ -88,6 +127,10 @@ It's proved that these checks can't be skipped.
 - That every broken rule gets a clash of its own, and that an overlap is timed from start to end.
 - That when a card says "(no time fits)", one of the clashes is about that card's order.
 - That a card's brackets are no wider than its order allows.
-- Reading your commands, making their moves, and `undo`.
+- Reading your commands, making their moves, drops and restores, and `undo`.
+- That a night opens with the times and drops that you left there.
+- Saving: that a saved game reads back, that other files are refused, and that one game has a file
+  at a time. It's tried with kills, power cuts, failing disks and a second game, on a simulated
+  machine (src/main.tests), and with kills and second games on a real one (test/save.sh).
 - All the printed words and the chart. Schedules at odd minutes are typed in and judged by a plain
   model (src/model.tests), their charts are read back, and the times in printed hints are added up.

@@ -33,7 +33,8 @@ pub const help = """
     A1 4:30     start job A1 at 4:30. A line can have several: A1 430 B2 515
     A 4:30      start order A at 4:30, with every wait as short as it can be
     A1 +5       move a job later, or sooner with -5. A +5 moves the whole order
-    clear A1    take back the time of a job or an order. clear alone takes all
+    clear A1    take back the time of a job or an order. clear alone takes all,
+                but leaves drops
     drop C      take an order off the list, and forget its times. You can drop
                 two at most, as in drop A C, and must keep one
     restore C   bring back a dropped order, with no times
@@ -42,8 +43,8 @@ pub const help = """
     show        draw the night, with all the cards
     hint        see a chain of jobs with no slack, or why you're stuck
     answer      give up, and see a working schedule
-    nights      list the nights and their best stars. Choose with night 3, or
-                next. Each night keeps its times and drops when you leave it
+    nights      list the nights, with their best stars or (started). Choose with
+                night 3, or next. A night keeps its times and drops if you leave
     quit        go home
   Coming back
     Start the game with --save FILE, and each change is saved as you make it:
