@@ -71,6 +71,8 @@ fn Game.set_board(edit self, take board: Board) -> Board {
 }
 
 fn Game.advance(edit self, take board: Board) {
+  claim @progress.follows(old @progress, @board.puzzle.night, @board.plan)
+
   if board == @board { return }
   before = @set_board(board)
   @past.push(before)
@@ -102,6 +104,7 @@ fn Game.go_to(edit self, number: puzzles.Number) -> Lines {
 fn Game.obey(edit self, command: Command) -> Lines? {
   claim (commands.refuse called) == fails
   claim if fails { identical(self, old self) }
+  claim @progress.follows(old @progress, @board.puzzle.night, @board.plan)
 
   match command {
     :moves(moves) => @play(moves)

@@ -62,15 +62,10 @@ pub fn Night.new(
   var jobs = List<Job>()
   for order, dish in dishes {
     invariant every job in jobs { job.order < order }
-    invariant every done in 0..order {
-      jobs.filter(job => job.order == done).map(job => job.step)
-        == if dropped.has(done) { [] } else { dishes[done].steps() }
-    }
 
     if dropped.has(order) { continue }
     spec earlier = jobs
     for index, step in dish.steps() {
-      invariant every job in jobs { job.order <= order }
       invariant jobs.filter(job => job.order == order).map(job => job.step) == dish.steps()[..index]
       invariant every done in 0..order {
         jobs.filter(job => job.order == done) == earlier.filter(job => job.order == done)
