@@ -52,15 +52,12 @@ None.
   have slack of its own, or in a circle.
 - A night's number always gives the same order list, and a list may come up twice. Any night can be
   played at any time.
-- Dropping an order changes no letter, nor the arrival or the kitchen. `answer` gives its usual
-  times for the orders that are left.
+- With orders dropped, `answer` gives its usual times for the orders that are left.
 - `drop` and `restore` leave an order that's already as asked. A word that isn't one of tonight's
   letters is refused before the drops are counted.
-- A move or `clear` that names a dropped order or its job is refused. `clear` alone leaves drops.
+- A move or `clear` that names a dropped order or its job is refused.
 - Only the schedule that a whole line leaves on the board earns stars. The victory screen gives that
-  schedule's stars, and `nights` gives the best, which `undo` doesn't take back.
-- `nights` marks a night with its stars, or else "(started)" while it has a time or a drop. It lists
-  a night after the seventh only if that has a mark.
+  schedule's stars, even if the night's best is higher.
 - A night with a time or a drop opens as `show` prints it. One with only stars opens like a new one.
 - A starting NIGHT is saved at once, and can't be undone. Without one, nothing is saved until the
   first change, so that's the first screen that can say "Not saved."
@@ -68,6 +65,7 @@ None.
   each reply and the opening night, but not the welcome.
 - A missing save file is made at the start, empty, so that a second game finds it in use. A link to
   a save file is the same file. A folder, a pipe or a device isn't a saved game.
+- A saved game that can be read but not written is played, with "Not saved." from the first change.
 - A file is a saved game only if it's byte for byte what the game would write, with times, drops and
   stars that can be had on those nights.
 - If the file's name comes to lead to another file during play, as when a missing folder turns up,
