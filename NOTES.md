@@ -1,7 +1,11 @@
 # Notes
 
 ## Open questions about the spec
-None.
+- `hint A1` was asked for as one range, from the job's earliest start to its latest. But a minute
+  between those can be a dead end: on night 5, D3 works at 5:15 and 5:30, and at no time between.
+  "Try D3 from 5:15 to 5:30" would break rule 6, so for such a job the line gives just the times that
+  work, as in "Try D3 5:15 or 5:30". That's about one job in eight on an empty board. Is that what
+  you want, or should the plain range be an exception to rule 6?
 
 ## Rules that must always hold
 1. No baker does two jobs in the same minute, and no bowl holds two doughs.
@@ -22,6 +26,10 @@ None.
 14. Unless I was told "Not saved", I come back to all the times, drops and stars that I was last
     shown. If the game is killed at any moment, the file still opens, and only an unanswered line
     can be lost.
+15. No working schedule that keeps my other times starts a job before the earliest time that a hint
+    about it gives, or after the latest.
+16. Asking for a hint changes nothing: my times, drops and stars are as they were, and so is what
+    `undo` takes back.
 
 ## Other rules
 - Either baker can do any job. The program hands out bakers, bowls and shelves.
@@ -50,6 +58,10 @@ None.
   slack there.
 - A hint's chain needn't reach the opening. It may stop at a job that the player placed, which could
   have slack of its own, or in a circle.
+- A hint about one job sets that job's own time aside. If my other times are a dead end, the reply
+  is the plain hint for the whole board, with that job's time back in it.
+- After `hint`, only a dropped order's job, by itself, is refused as dropped. The order's letter gets
+  "Give one job", like anything else that isn't one job.
 - A night's number always gives the same order list, and a list may come up twice. Any night can be
   played at any time.
 - With orders dropped, `answer` gives its usual times for the orders that are left.
