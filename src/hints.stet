@@ -1,6 +1,6 @@
 // Chooses what to tell a player who's stuck.
 import ./chains { Chain }
-import ./clock { Minute }
+import ./clock { Minute, opening }
 import ./gaps { time_of }
 import ./night { Night, Plan }
 import ./referee
@@ -205,4 +205,27 @@ pub fn hint(night: Night, plan: [Minute?]) -> Hint? {
   found = solver.finish(night, kept) else panic("the night has no working schedule")
   schedule = chains.tighten(night, kept, found)
   Hint { chain: best_chain(night, kept, schedule, about: dead_end.job), schedule, dead_end }
+}
+
+// Every minute from `first` to `last`, including both.
+pub data Stretch { first: Minute, last: Minute }
+
+// The minutes at which a job can start, in order, if the plan's other times stay. There can be
+// several stretches, as when a tray can bake before or after another.
+pub fn working_starts(night: Night, plan: [Minute?], job: Size) -> List<Stretch> {
+  require job < plan.size == night.jobs.size
+
+  var stretches = List<Stretch>(), tried = copy plan
+  for minute in 0..opening + 1 {
+    tried[job] = minute
+    if not can_finish(night, tried) { continue }
+
+    if edit stretches.last() is some(stretch) and stretch.last + 1 == minute {
+      stretch.last = minute
+    } else {
+      stretches.push(Stretch { first: minute, last: minute })
+    }
+  }
+
+  stretches
 }
