@@ -13,6 +13,7 @@ pub type Command =
   | moves(List<Move>)
   | set_drops(Orders)  // every order that's dropped, once the line's drops or restores are made
   | go_to(puzzles.Number)
+  | hint_about(Size)  // a job
   | simple(Word)
 
 // The commands that are just one word.
@@ -32,21 +33,30 @@ fn parse_order(night: Night, word: Str) -> Size? {
   night.orders().find_where(order => word.upper_ascii() == "{letter(order)}")
 }
 
-// Returns the job that a label names, or all of an order's for its letter.
-fn parse_jobs(night: Night, word: Str) -> List<Size> {
+fn refuse_dropped(order: Size) -> never {
+  refuse("{letter(order)} is dropped. Type restore {letter(order)} first.")
+}
+
+// Returns the job that a label names. A dropped order's job is refused.
+fn parse_job(night: Night, word: Str) -> Size? {
   name = word.upper_ascii()
-  if night.jobs.find_where(job => job.label == name) is some(job) { return [job] }
   for order in night.dropped {
     steps = night.dishes[order].steps().size
-    names = List.filled_by(steps, index => label(order, index)) + ["{letter(order)}"]
-    if names.has(name) {
-      refuse("{letter(order)} is dropped. Type restore {letter(order)} first.")
-    }
+    if List.filled_by(steps, index => label(order, index)).has(name) { refuse_dropped(order) }
   }
 
-  if parse_order(night, word) is some(order) { return night.jobs_of(order) }
+  night.jobs.find_where(job => job.label == name)
+}
 
-  refuse("{quoted(word)} isn't one of tonight's jobs or orders. Type help to see the commands.")
+// Returns the job that a label names, or all of an order's for its letter.
+fn parse_jobs(night: Night, word: Str) -> List<Size> {
+  if parse_job(night, word) is some(job) { return [job] }
+
+  order = parse_order(night, word) else refuse(
+    "{quoted(word)} isn't one of tonight's jobs or orders. Type help to see the commands."
+  )
+  if night.dropped.has(order) { refuse_dropped(order) }
+  night.jobs_of(order)
 }
 
 fn parse_change(word: Str) -> Change {
@@ -103,6 +113,8 @@ pub fn parse(night: Night, line: Str) -> Command {
       :set_drops(night.dropped.difference(parse_orders(night, "restore", words[1..])))
     ["night", ..] =>
       :go_to(parse_number(words[1..]) else refuse("Give a night's number, as in night 3."))
+    ["hint", word] if parse_job(night, word) is some(job) => :hint_about(job)
+    ["hint", _, ..] => refuse("Give one job, as in hint A1.")
     else => {
       word = Word.from_name(words[0])
         else return :moves(words.chunks(2).map(pair => parse_move(night, pair)))

@@ -83,6 +83,18 @@ test "two orders can be dropped at most, and one has to stay" {
   expect_refusal(Night([:scones], at("4:00"), bowls: 1, shelves: 1), "drop A", too_many)
 }
 
+test "a hint takes one job, in either case" {
+  expect parse(four_orders([]), "hint") == :simple(:hint)
+  expect parse(four_orders([]), each("hint C4", " HINT  c4, ")) == :hint_about(9)
+  expect parse(four_orders([1]), "hint C4") == :hint_about(6)
+  expect_refusal(four_orders([2]), "hint c4", "C is dropped. Type restore C first.")
+}
+
+test "anything else after hint is refused, even if it names a dropped order" {
+  rest = each("A", "A1 B1", "A1 A1", "E1", "A4", "A1 4:55", "please", "C", "C5", "C1 A1", "A1 C1")
+  expect_refusal(four_orders([2]), "hint {rest}", "Give one job, as in hint A1.")
+}
+
 test "a move or a clear can't name a dropped order or its job" {
   line = each("C 4:00", "c4 5:00", "C1 +5", "C", "A 4:00 C1 5:10", "clear c", "clear A C2")
   expect_refusal(four_orders([1, 2]), line, "C is dropped. Type restore C first.")

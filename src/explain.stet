@@ -1,14 +1,14 @@
 // Puts clashes and hints into words.
 import ./chains { Link }
 import ./clock { Minute, format }
-import ./hints { DeadEnd }
+import ./hints { DeadEnd, Stretch }
 import ./night { Night }
 import ./referee { Clash, Misfit, Shortage }
 
 // Joins words as in "a, b and c".
-pub fn listing(words: [Text]) -> Text {
+pub fn listing(words: [Text], conjunction: Str = "and") -> Text {
   if words.size < 2 { return words.join("") }
-  "{words[..words.size - 1].join(", ")} and {words[words.size - 1]}"
+  "{words[..words.size - 1].join(", ")} {conjunction} {words[words.size - 1]}"
 }
 
 pub fn labels(night: Night, jobs: [Size]) -> Text {
@@ -136,4 +136,15 @@ pub fn dead_end(night: Night, plan: [Minute?], found: DeadEnd) -> Text {
   }
 
   text
+}
+
+// As in "4:25", "from 3:25 to 3:40" or "from 4:25 to 4:35 or 5:05". One range over several
+// stretches would take in the minutes between them, which are dead ends.
+pub fn starts(stretches: [Stretch]) -> Text {
+  times = stretches.map(stretch => {
+    first = format(stretch.first)
+    if stretch.first == stretch.last { first } else { "from {first} to {format(stretch.last)}" }
+  })
+
+  listing(times, conjunction: "or")
 }

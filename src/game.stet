@@ -110,6 +110,7 @@ fn Game.obey(edit self, command: Command) -> Lines? {
     :moves(moves) => @play(moves)
     :set_drops(dropped) => @set_drops(dropped)
     :go_to(number) => @go_to(number)
+    :hint_about(job) => screens.hint_about(@board.puzzle.night, @board.plan, job)
     :simple(:show) => @board.show()
     :simple(:chart) => @board.progress()
     :simple(:undo) => @undo()

@@ -107,6 +107,7 @@ type Line =
   | clear(Target)
   | drop(Target)
   | restore(Target)
+  | hint(Target)
   | word(commands.Word)
   | noise(Text)
 
@@ -119,6 +120,7 @@ test "whatever is played, the reply fits in 80 columns" (lines: [Line; 8]) {
       :clear(target) => "clear {target.name}"
       :drop(target) => "drop {target.name}"
       :restore(target) => "restore {target.name}"
+      :hint(target) => "hint {target.name}"
       :word(word) => "{word.name}"
       :noise(text) => text
     }) else return
@@ -160,6 +162,85 @@ test "typing what each hint says to try wins" {
 
   expect game.say("chart").contains(victory)
   expect game.say("hint") == "Your schedule works. Type next for another night."
+}
+
+test "a hint about a job gives its earliest and latest start, going by all the orders" {
+  var game = Game(7)
+  expect game.say("hint A1") == "Try A1 from 3:25 to 3:40"
+  expect game.say("hint A2") == "Try A2 4:25"
+  expect game.say("hint f1") == "Try F1 from 3:35 to 3:55"
+  expect game == Game(7)
+}
+
+test "a hint about a job keeps the other times, to the minute" {
+  var game = Game(4)
+  expect game.say("hint B4") == "Try B4 from 5:25 to 5:50"
+  expect game.say("hint B3") == "Try B3 from 5:00 to 5:10"
+  _ = game.say("B3 5:07")
+  expect game.say("hint B4") == "Try B4 from 5:32 to 5:47"
+  _ = game.say("B4 5:33")
+  expect game.say("hint B3") == "Try B3 from 5:00 to 5:08"
+
+  _ = game.say("night 6")
+  expect game.say("hint E1") == "Try E1 from 3:55 to 4:05"
+  _ = game.say("C1 3:50")
+  expect game.say("hint E1") == "Try E1 from 3:55 to 4:05"
+  _ = game.say("E2 4:40")
+  expect game.say("hint E1") == "Try E1 from 4:00 to 4:05"
+}
+
+test "a hint about a job leaves out the dead ends between its earliest and latest start" {
+  var game = Game(5)
+  expect game.say("hint D3") == "Try D3 5:15 or 5:30"
+  expect game.say("hint C3") == "Try C3 from 4:55 to 5:00 or from 5:15 to 5:20"
+  _ = game.say("D3 5:20")
+  expect game.say("hint").starts_with("Dead end: no working schedule has D3 at 5:20.")
+
+  _ = game.say("night 622")
+  expect game.say("hint E1") == "Try E1 3:35, 3:50, 4:00, 4:15 or from 4:25 to 4:35"
+}
+
+test "if the other times are a dead end, a hint about a job is the plain hint" {
+  var game = Game(2)
+  _ = game.say("A1 5:00")
+  expect game.say("hint A1") == "Try A1 4:55"
+  expect game.say("hint B2").starts_with("Dead end: no working schedule has A1 at 5:00. One way")
+  expect game.say("hint B2") == game.say("hint")
+  expect game.say("undo").ends_with("Still to place: A1 A2 A3 B1 B2 B3")
+  expect game.say("hint B2") == "Try B2 5:25"
+  expect game.say("undo") == "There's nothing to undo."
+
+  _ = game.say("A1 5:00 B2 4:00")
+  expect game.say("hint B2").contains("What follows also moves B2.")
+  expect game.say("hint B2") == game.say("hint")
+}
+
+test "after a win, a hint says how far a job can move, and changes nothing" {
+  var game = Game(3)
+  _ = game.say("A1 3:45 A2 4:30 A3 5:10 B1 4:30 B2 5:10 B3 5:35 C1 5:10 C2 5:25 C3 5:40")
+  won = copy game
+  expect game.say("hint A3") == "Try A3 from 5:00 to 5:10"
+  expect game.say("hint C1") == "Try C1 5:10"
+  expect game == won and game.listing(3).ends_with("  ***")
+  expect game.say("undo").ends_with("Still to place: A1 A2 A3 B1 B2 B3 C1 C2 C3")
+}
+
+test "dropped orders play no part in a hint about a job" {
+  var game = Game(3)
+  expect game.say("hint B1") == "Try B1 4:30"
+  _ = game.say("drop A C")
+  expect game.say("hint B1") == "Try B1 from 3:45 to 4:35"
+  expect game.say("hint A2") == "A is dropped. Type restore A first."
+  expect game.say("hint A") == "Give one job, as in hint A1."
+  _ = game.say("B2 5:03")
+  expect game.say("hint B1") == "Try B1 from 4:03 to 4:23"
+  expect game.say("hint B3") == "Try B3 from 5:23 to 5:33"
+}
+
+test "a hint needs just one of tonight's jobs" {
+  var game = Game(2)
+  rest = each("A", "A1 B1", "C1", "A4", "A1 4:55", "please")
+  expect game.say("hint {rest}") == "Give one job, as in hint A1."
 }
 
 // A reply's Clashes row, if it has one, and all that's below the chart.

@@ -178,6 +178,13 @@ pub fn hint(night: Night, plan: [Minute?]) -> Lines {
   ])
 }
 
+pub fn hint_about(night: Night, plan: [Minute?], job: Size) -> Lines {
+  stretches = hints.working_starts(night, plan, job)
+  if stretches.is_empty() { return hint(night, plan) }
+
+  ["Try {night.jobs[job].label} {explain.starts(stretches)}"]
+}
+
 pub fn answer(puzzle: Puzzle) -> Lines {
   night = puzzle.night
   var lines: Lines = ["Here's one schedule that works. Yours is as you left it."]

@@ -4,6 +4,7 @@ import ./model
 import ./night { Job, Plan }
 import ./recipes { Dish, Pause, Step, Wait }
 import ./samples { at, plan_of }
+import ./solver
 
 fn chain_text(night: Night, plan: [Minute?]) -> Text {
   chain_lines(night, hints.hint(night, plan) else panic("there's no hint")).join("\n")
@@ -105,6 +106,44 @@ test "the times that a hint prints add up, and what it says to try is a new time
     ["Try", label, time] = advice[0].words().list() else panic("the hint has no advice")
     expect plan[job_labeled(night, label)] != at(time)
     expect chain.any(line => line.starts_with("  {time}  {label} ("))
+  }
+}
+
+// Reads back each minute that a hint about a job offers.
+fn minutes_offered(line: Str) -> List<Int> {
+  plain = line.replace(",", "")
+  words = plain.words().list()
+  var minutes = List<Int>()
+  for index in 2..words.size {
+    if words[index] is "from" | "to" | "or" { continue }
+    last = at(words[index])
+    first = if words[index - 1] == "to" { at(words[index - 2]) + 1 } else { last }
+    for minute in first..=last { minutes.push(minute) }
+  }
+
+  minutes
+}
+
+test "a hint about a job offers a working schedule's own time, and none that's a dead end" {
+  set_time_limit(120s)
+  puzzle = Puzzle(each(2..11))
+  night = puzzle.night
+  var rng = random.new(puzzle.number)
+  schedule = model.odd_schedule(puzzle, edit rng)
+  for _ in 0..4 {
+    var plan = schedule.map(start => if rng.chance(0.2) { start } else { none })
+    job = rng.below(plan.size)
+    plan[job] = rng.below(361)
+    [line] = hint_about(night, plan, job) else panic("the hint isn't one line")
+    expect line.starts_with("Try {night.jobs[job].label} ")
+
+    offered = minutes_offered(line)
+    expect offered.is_sorted() and offered.any(minute => schedule[job] == minute)
+    for minute in offered {
+      plan[job] = minute
+      finished = solver.finish(night, plan) else panic("the hint led to a dead end")
+      expect model.works(night, finished)
+    }
   }
 }
 
