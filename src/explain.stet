@@ -138,12 +138,13 @@ pub fn dead_end(night: Night, plan: [Minute?], found: DeadEnd) -> Text {
   text
 }
 
-// As in "4:25", "from 3:25 to 3:40" or "from 4:25 to 4:35 or 5:05". One range over several
-// stretches would take in the minutes between them, which are dead ends.
+// As in "4:25", "from 3:25 to 3:40" or "4:25-4:35 or 5:05". One range over several stretches would
+// take in the minutes between them, which are dead ends.
 pub fn starts(stretches: [Stretch]) -> Text {
   times = stretches.map(stretch => {
-    first = format(stretch.first)
-    if stretch.first == stretch.last { first } else { "from {first} to {format(stretch.last)}" }
+    (first, last) = (format(stretch.first), format(stretch.last))
+    if first == last { return first }
+    if stretches.size == 1 { "from {first} to {last}" } else { "{first}-{last}" }
   })
 
   listing(times, conjunction: "or")

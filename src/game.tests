@@ -192,12 +192,18 @@ test "a hint about a job keeps the other times, to the minute" {
 test "a hint about a job leaves out the dead ends between its earliest and latest start" {
   var game = Game(5)
   expect game.say("hint D3") == "Try D3 5:15 or 5:30"
-  expect game.say("hint C3") == "Try C3 from 4:55 to 5:00 or from 5:15 to 5:20"
+  expect game.say("hint C3") == "Try C3 4:55-5:00 or 5:15-5:20"
   _ = game.say("D3 5:20")
   expect game.say("hint").starts_with("Dead end: no working schedule has D3 at 5:20.")
 
   _ = game.say("night 622")
-  expect game.say("hint E1") == "Try E1 3:35, 3:50, 4:00, 4:15 or from 4:25 to 4:35"
+  expect game.say("hint E1") == "Try E1 3:35, 3:50, 4:00, 4:15 or 4:25-4:35"
+}
+
+test "four stretches of time fit on a line" {
+  var game = Game(70)
+  _ = game.say("drop C")
+  expect game.say("hint D2") == "Try D2 4:40-4:50, 4:55-5:00, 5:05-5:10 or 5:15-5:20"
 }
 
 test "if the other times are a dead end, a hint about a job is the plain hint" {

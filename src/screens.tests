@@ -111,14 +111,11 @@ test "the times that a hint prints add up, and what it says to try is a new time
 
 // Reads back each minute that a hint about a job offers.
 fn minutes_offered(line: Str) -> List<Int> {
-  plain = line.replace(",", "")
-  words = plain.words().list()
+  plain = line.replace("from ", "").replace(" to ", "-").replace(" or ", " ").replace(",", "")
   var minutes = List<Int>()
-  for index in 2..words.size {
-    if words[index] is "from" | "to" | "or" { continue }
-    last = at(words[index])
-    first = if words[index - 1] == "to" { at(words[index - 2]) + 1 } else { last }
-    for minute in first..=last { minutes.push(minute) }
+  for word in plain.words().list()[2..] {
+    (first, last) = word.cut('-')
+    for minute in at(first)..=at(last else first) { minutes.push(minute) }
   }
 
   minutes
