@@ -30,6 +30,19 @@ has the rest. On night 2, `A 5:00 B 5:00` draws this, below the two recipe cards
     ! No bowl: from 5:00 to 5:15, A1 and B1 each need one, and the kitchen has 1.
     ! Two heats: from 5:30 to 5:45, A3 needs 180 and B3 needs 220.
 
+## A hint about one job
+`hint A1` gives the earliest and the latest minute at which A1 starts in any working schedule that
+keeps your other times. Unlike a card's brackets, it goes by all the orders that are left.
+
+    Try A1 from 3:25 to 3:40
+    Try A2 4:25
+    Try C3 4:55-5:00 or 5:15-5:20
+
+Every time that it offers works. If some minutes between the earliest and the latest don't, it lists
+those that do, as in the last line. The job's own time is set aside, so you can ask how far a job can
+move, even once you've won. If no working schedule keeps your other times, you get what `hint` alone
+would print. Asking changes nothing.
+
 ## Drops and stars
 `drop C` takes an order off tonight's list and forgets its times, and `restore C` brings it back,
 unplaced. Both take several letters. You can drop two orders at most, and must keep one. A dropped

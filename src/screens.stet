@@ -42,6 +42,9 @@ pub const help = """
     chart       draw the night. So does an empty line
     show        draw the night, with all the cards
     hint        see a chain of jobs with no slack, or why you're stuck
+    hint A1     see the earliest and latest that A1 can start, if your other
+                times stay. If some minutes between don't work, it lists those
+                that do. If none works, you get the hint above
     answer      give up, and see a working schedule
     nights      list the nights, with their best stars or (started). Choose with
                 night 3, or next. A night keeps its times and drops if you leave

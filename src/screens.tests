@@ -244,7 +244,8 @@ test "a dropped order has a one-line card, and no part in the answer, the chart 
     .any(line => line.starts_with("Ben puts out the baguettes, focaccia and muffins, and Ana"))
 }
 
-test "the help fits in 80 columns, and explains drops, stars and saving" {
+test "the help fits in 80 columns, and explains drops, stars, saving and a hint about a job" {
   expect help.lines().all(line => line.size <= 80)
   expect help.contains(each("drop C", "restore C", "three stars", "(started)", "--save FILE"))
+  expect help.contains("hint A1")
 }
