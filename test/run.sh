@@ -21,6 +21,18 @@ for _ in $(seq 1 21); do
 done
 expect_won "night 7, by hints,"
 
+# A hint about a job comes within two seconds. Night 7 has the most jobs, and night 19's are the
+# slowest boards that a search found: an empty one, and a dead end.
+expect_quick_hint() {
+  printf '%s\nhint %s\n' "$2" "$3" | timeout 2 "$PROGRAM" "$1" > out \
+    || { echo "hint $3 on night $1 failed or took too long"; exit 1; }
+  grep -q "^$4" out || { echo "hint $3 on night $1 didn't say $4:"; cat out; exit 1; }
+}
+
+expect_quick_hint 7 '' A1 'Try A1 from 3:25 to 3:40$'
+expect_quick_hint 19 '' C1 'Try C1 from 3:25 to 3:35$'
+expect_quick_hint 19 'C4 5:27' C1 'Dead end: no working schedule has C4 at 5:27\.'
+
 # Bytes that aren't text, and a huge line, don't end the game.
 { printf '\377\000\n'; head -c 10000000 /dev/zero | tr '\0' x; printf '\nA 5:10\n'; } | "$PROGRAM" > out
 expect_won "night 1, after nonsense,"
