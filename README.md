@@ -114,18 +114,22 @@ said of schedules, clashes and hints holds with orders dropped too, for the orde
   tested.
 
 **Hints**
-- The search misses no schedule. So a hint reports a dead end exactly when no working schedule keeps
-  your times, and a card's brackets never leave out a time that could work with them.
+- The search misses no schedule. So `hint` alone reports a dead end exactly when no working schedule
+  keeps your times, and a card's brackets never leave out a time that could work with them.
 - No working schedule has the times that a dead end blames. The hint's schedule gives up the times
   that it says it does, and keeps all your others.
-- The time to try isn't one that you already have for that job. If you could finish before taking
-  it, you still can.
+- The time to try after a chain isn't one that you already have for that job. If you could finish
+  before taking it, you still can.
 - Starting any one job of a chain a minute later would break a rule, and it's the rule that the link
   gives. The job or the opening that follows is what holds it there, to the minute.
 - In the hint's way of finishing, no open jobs can start later, alone or together, unless another
   starts sooner.
 - A chain has no job twice. A circle ends at one of its own jobs, and a job "where you put it" is at
   your time. That last job may have slack.
+- A hint about one job offers, in order, just the minutes at which that job starts in some working
+  schedule that keeps your other times. So none is a dead end, and no such schedule starts the job
+  before the first or after the last. You get the plain hint exactly when there's no such schedule.
+- Asking for either kind of hint changes no times, drops or stars, and nothing that `undo` takes back.
 
 ## What's checked on every call
 It's proved that these checks can't be skipped.
@@ -137,6 +141,8 @@ It's proved that these checks can't be skipped.
 ## What's only tested
 - That a night's number yields an order list, with the bakers coming in as late as they can.
 - That following the hints wins, and that a dead end blames no more times than it has to.
+- That a hint about one job comes within two seconds. The slowest that was found takes about half a
+  second (test/run.sh).
 - That every broken rule gets a clash of its own, and that an overlap is timed from start to end.
 - That when a card says "(no time fits)", one of the clashes is about that card's order.
 - That a card's brackets are no wider than its order allows.

@@ -103,7 +103,7 @@ fn Game.go_to(edit self, number: puzzles.Number) -> Lines {
 
 fn Game.obey(edit self, command: Command) -> Lines? {
   claim (commands.refuse called) == fails
-  claim if fails { identical(self, old self) }
+  claim if fails or command is :hint_about(_) | :simple(:hint) { identical(self, old self) }
   claim @progress.follows(old @progress, @board.puzzle.night, @board.plan)
 
   match command {
@@ -144,6 +144,11 @@ pub fn Game.reply(edit self, line: Str) -> Lines? {
   // Whatever is typed, no night loses a star.
   claim every number: puzzles.Number {
     @progress.stars_of(number) >= (old @progress).stars_of(number)
+  }
+
+  // Asking for a hint changes nothing: no time, drop or star, and nothing that undo takes back.
+  claim if last commands.parse returned :hint_about(_) | :simple(:hint) {
+    identical(self, old self)
   }
 
   // A line with a mistake in it changes nothing.

@@ -10,6 +10,7 @@ import ./progress { Progress, full_stars, stars_for }
 import ./puzzles { Puzzle }
 import ./referee
 import ./rules
+import ./solver
 
 pub type Lines = List<Text>
 
@@ -182,6 +183,10 @@ pub fn hint(night: Night, plan: [Minute?]) -> Lines {
 }
 
 pub fn hint_about(night: Night, plan: [Minute?], job: Size) -> Lines {
+  // It falls back on the plain hint just when no working schedule keeps the other times.
+  claim (hint called) == solver.is_dead_end(night, plan.with_item_at(job, none))
+  claim no_hint_needed never called
+
   stretches = hints.working_starts(night, plan, job)
   if stretches.is_empty() { return hint(night, plan) }
 

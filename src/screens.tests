@@ -4,7 +4,6 @@ import ./model
 import ./night { Job, Plan }
 import ./recipes { Dish, Pause, Step, Wait }
 import ./samples { at, plan_of }
-import ./solver
 
 fn chain_text(night: Night, plan: [Minute?]) -> Text {
   chain_lines(night, hints.hint(night, plan) else panic("there's no hint")).join("\n")
