@@ -233,8 +233,7 @@ pub fn working_starts(night: Night, plan: [Minute?], job: Size) -> List<Stretch>
     offers(result, start) == not solver.is_dead_end(night, plan.with_item_at(job, start))
   }
 
-  // No working schedule that keeps the other times starts the job before the first or after the
-  // last.
+  // No way to finish with the other times starts the job before the first or after the last.
   claim every schedule: Plan {
     if solver.finishes(night, plan.with_item_at(job, none), schedule) {
       result.size > 0 and result[0].first <= time_of(schedule, job) <= result[result.size - 1].last
@@ -245,8 +244,6 @@ pub fn working_starts(night: Night, plan: [Minute?], job: Size) -> List<Stretch>
 
   var stretches = List<Stretch>(), tried = copy plan
   for minute in 0..opening + 1 {
-    invariant tried.size == plan.size
-      and every other in 0..plan.size { other == job or tried[other] == plan[other] }
     invariant are_apart(stretches) and every stretch in stretches { stretch.last < minute }
     invariant every start: Minute {
       if start < minute {
