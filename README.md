@@ -70,21 +70,24 @@ again. In two cases the game prints only an error, exits with 1, and leaves the 
 - `FILE is in use`: another running game has it.
 
 ## What's proved
-The proofs are about answers that the game gives. That it always gives one, with no panic and no
-endless search, is only tested, except that judging a schedule and following a chain never panic.
-They stop at the values that the screens are made from, and don't cover the printed words. All that's
-said of schedules, clashes and hints holds with orders dropped too, for the orders that are left.
+The proofs cover what the game works out from a board, which is a night's list and your times for
+it. With orders dropped, they hold for the orders that are left. Three things around every rule
+below are only tested:
+- That your line is read as you meant it, and the answer is for that job and the board that you see.
+- That the printed words and the chart say what was worked out.
+- That an answer comes at all, with no crash and no endless search. Just two parts are proved never
+  to crash: deciding whether you've won, and following a hint's chain from job to job.
 
 **The rules**
-- The referee accepts every working schedule, and no other. In a working schedule (src/rules.stet),
+- The game accepts every working schedule, and no other. In a working schedule (src/rules.stet),
   every job has a time, no minute needs more than two bakers or more bowls or shelves than there
   are, the trays in the oven all want one heat, and every wait is within its recipe's limits.
 - In such a schedule, each order's steps come in turn, after the bakers arrive, and end by six.
 - A night's jobs are its recipes' steps, all of them and in order. A dropped order has none.
 - Two orders are dropped at most, and never all of them.
-- The referee reports a clash exactly when the times so far break one of those rules, or leave too
-  little or too much time for an order's jobs that have no time yet. Each clash is real: that rule
-  is broken, by those jobs, in each of those minutes, with that wait or past that limit.
+- There's a clash exactly when your times so far break one of those rules, or leave too little or
+  too much room for the jobs of an order that you haven't placed yet.
+- Each clash is real: the jobs that it names break that rule, and its minutes and limits are true.
 - There's never a clash if some working schedule keeps all your times.
 - If nothing clashes so far, each order's remaining steps have times that fit its recipe, and no
   card says "(no time fits)". The orders may still get in each other's way.
@@ -93,39 +96,38 @@ said of schedules, clashes and hints holds with orders dropped too, for the orde
 **Bakers, bowls and shelves**
 - Each job that needs one is handed one, once, for just the minutes that it needs it.
 - A dough has one of the kitchen's bowls in every minute of its mixing, or "No bowl" names it.
-- None is handed two jobs in the same minute.
-- Unless your times clash, it's one that the kitchen has, so there's never a third baker.
+- No baker, bowl or shelf is handed two jobs in the same minute.
+- Unless your times clash, jobs get only what the kitchen has, so there's no third baker.
 
 **Winning**
 - Whatever you type, the game shows neither the victory screen nor "Your schedule works" unless the
-  times on the board work. The claim names the two functions that make those, and so wouldn't
-  notice the same words coming from somewhere else.
+  times on the board work. The proof covers the two places in the code that make those messages, and
+  wouldn't notice a third.
 - When a line of moves, drops or restores leaves a working schedule, the reply has the line that
   says you've won. So do the replies to `chart` and `show`.
-- A line whose commands or moves are refused changes nothing.
+- A line that the game refuses changes nothing.
 
 **Stars and progress**
 - If a line leaves a working schedule on the board, that night's stars rise to three less its drops,
   unless they're higher already. Nothing else that you type changes any night's stars, so they never
   go down.
 - A line changes no times or drops but those of the night that it leaves you on.
-- The progress that's kept for saving always has the night that you're on, with the times and drops
-  on its board and at least the stars that those earn. Getting it to the file and back is only
-  tested.
+- What the game tries to save is up to date: it has the night that you're on, that night's times and
+  drops, and at least the stars that those earn. Getting it to the file and back is only tested.
 
 **Hints**
-- The search misses no schedule. So `hint` alone reports a dead end exactly when no working schedule
-  keeps your times, and a card's brackets never leave out a time that could work with them.
-- No working schedule has the times that a dead end blames. The hint's schedule gives up the times
-  that it says it does, and keeps all your others.
+- `hint` alone reports a dead end exactly when no working schedule keeps your times.
+- A card's brackets never leave out a time that could work with your other times.
+- The times that a dead end blames can't all be in one working schedule. The hint's way to finish
+  gives up the times that it says it does, and keeps all your others.
 - The time to try after a chain isn't one that you already have for that job. If you could finish
   before taking it, you still can.
-- Starting any one job of a chain a minute later would break a rule, and it's the rule that the link
-  gives. The job or the opening that follows is what holds it there, to the minute.
-- In the hint's way of finishing, no open jobs can start later, alone or together, unless another
-  starts sooner.
-- A chain has no job twice. A circle ends at one of its own jobs, and a job "where you put it" is at
-  your time. That last job may have slack.
+- Starting any one job of a chain a minute later would break the rule that's given under it. The
+  next job in the chain, or the opening, is what holds it there, to the minute.
+- The hint's way to finish is as late as it can be: the jobs whose times it chose can't start later,
+  alone or together, unless another starts sooner.
+- A chain has no job twice, unless it ends by coming back to one of its own. If it ends at a job
+  "where you put it", that job is at your time, and may have slack.
 - A hint about one job offers, in order, just the minutes at which that job starts in some working
   schedule that keeps your other times. So none is a dead end, and no such schedule starts the job
   before the first or after the last. You get the plain hint exactly when there's no such schedule.
@@ -133,10 +135,10 @@ said of schedules, clashes and hints holds with orders dropped too, for the orde
 
 ## What's checked on every call
 It's proved that these checks can't be skipped.
-- The search returns a schedule only once the referee has accepted it. So each night that's offered
-  has a working schedule, and a hint's times come from one.
-- The answer still works once orders are dropped, so a shorter list has a working schedule too.
-- The job to try is in the chain that's shown.
+- The game judges each schedule that it finds, just as it would judge yours. So each night that's
+  offered has a working schedule, and a hint's times come from one.
+- The schedule that `answer` gives still works once orders are dropped, so a shorter list can be won.
+- The job that a hint says to try is in the chain that's shown.
 
 ## What's only tested
 - That a night's number yields an order list, with the bakers coming in as late as they can.
@@ -150,6 +152,8 @@ It's proved that these checks can't be skipped.
 - That a night opens with the times and drops that you left there.
 - Saving: that a saved game reads back, that other files are refused, and that one game has a file
   at a time. It's tried with kills, power cuts, failing disks and a second game, on a simulated
-  machine (src/main.tests), and with kills and second games on a real one (test/save.sh).
+  machine (src/main.tests), and with kills and second games on a real one (test/save.sh). If the
+  file is deleted or replaced during play, the game doesn't notice until your next change
+  (REVIEWS.md).
 - All the printed words and the chart. Schedules at odd minutes are typed in and judged by a plain
   model (src/model.tests), their charts are read back, and the times in printed hints are added up.
