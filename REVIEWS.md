@@ -36,3 +36,42 @@ One small bug, in saving. None was found in the puzzle, the hints or the stars.
 - Save files cut at every byte, doubled or forged, all of which were refused and left as they were.
   Odd names, folders, devices, missing folders, symbolic links, and two games on one file.
 - Not tried: a file or folder without write permission, since the review ran as root.
+
+## 2027-01-07, of 517bd0f
+A second look at the same code, in the places that the review above left out. No new bug was found.
+That review's bug and its three questions are still open.
+
+### For the owner to decide
+1. **A game that starts on a read-only save file doesn't make it "in use".** Save a game in
+   `bakery`, run `chmod 444 bakery`, start `--save bakery`, and win night 1, which rightly says
+   "Not saved." Run `chmod 644 bakery`, and start `--save bakery 2` in another terminal before you
+   type anything more. That game opens and saves. From then on the first can't save, even once the
+   second has quit, so its three stars are lost. Each of its screens does say "Not saved." README.md
+   refuses a file if "another running game has it". Should the second game be refused?
+2. **The chart's "Oven heat" row can put "???" well before the heats differ.** On night 7, after
+   `B 3:33 E 4:01 F2 5:02`, it's at 4:43, where B3 bakes alone at 220, and the clash begins at 5:02.
+   The `!` marks and the clash's words are right. Should the row show 220 until then?
+
+### What was tried
+- Plain `hint`: 9,758 games from random boards, with odd minutes and drops, were played by typing
+  what each hint said. All were won, in 21 moves at most, and none went back into a dead end. In all
+  122,625 hints, each printed link agreed with the cards. In 12,609 dead ends, the blamed times were
+  typed in alone: they were still a dead end, and weren't with any one of them cleared.
+- What those games printed: the baker, bowl and shelf rows were read back, and each overlap, each
+  wait between placed jobs and each early start was compared with a separate model. No line was over
+  80 columns.
+- Nights 8 to 40,007 all opened, the slowest in a third of a second. They have 1,911 different lists,
+  with no new one after night 17,837. On each list, `answer` won, and the cards' brackets on four
+  random boards were exactly what the recipes allow.
+- `hint JOB` for all 29,614 jobs of those lists, and then a search from the worst for slower or longer
+  replies. The slowest took 0.8 seconds on a busy machine (night 19, `C1 3:49 C4 5:34`, `hint C1`).
+  The longest line had 51 columns.
+- Saving with file modes in force: a read-only or unreadable file, a folder that can't be written,
+  listed or entered, and a `chmod` during play. Also a write that fails partway, a folder that's
+  renamed, and a link that's pointed elsewhere and back. Each failure was reported, saving went on
+  once it could, and the file kept its mode.
+- Names of 255 bytes, dangling, chained and circular links, odd arguments, and closed or full
+  standard streams. In a real terminal: Ctrl-C, Ctrl-D, an arrow key and a hangup. None hurt the file.
+- 20,000 saved moves, in 6 MB of memory, and then as many `undo`s.
+- The gaps that are named: a file with 1,000 started nights took 11 seconds to open, and a chain that
+  ends "where you put it" can have slack (night 2, `drop B`, `A3 5:25`). Neither did any harm.
