@@ -1,11 +1,7 @@
 # Notes
 
 ## Open questions about the spec
-- `hint A1` was asked for as one range, from the job's earliest start to its latest. But a minute
-  between those can be a dead end: on night 5, D3 works at 5:15 and 5:30, and at no time between.
-  "Try D3 from 5:15 to 5:30" would break rule 6, so for such a job the line gives just the times that
-  work, as in "Try D3 5:15 or 5:30". That's about one job in eight on an empty board. Is that what
-  you want, or should the plain range be an exception to rule 6?
+None.
 
 ## Rules that must always hold
 1. No baker does two jobs in the same minute, and no bowl holds two doughs.
@@ -75,8 +71,9 @@
   first change, so that's the first screen that can say "Not saved."
 - After a save fails, every line tries again, even one that changes nothing. "Not saved." follows
   each reply and the opening night, but not the welcome.
-- A missing save file is made at the start, empty, so that a second game finds it in use. A link to
-  a save file is the same file. A folder, a pipe or a device isn't a saved game.
+- A missing save file is made at the start, empty, so that a second game finds it in use.
+- Only a symbolic link to a save file stays the same file. A folder, a pipe or a device isn't a
+  saved game.
 - A saved game that can be read but not written is played, with "Not saved." from the first change.
 - A file is a saved game only if it's byte for byte what the game would write, with times, drops and
   stars that can be had on those nights.

@@ -69,6 +69,9 @@ again. In two cases the game prints only an error, exits with 1, and leaves the 
   couldn't have saved. Checking takes about a second for every 130 drawn nights in it.
 - `FILE is in use`: another running game has it.
 
+A symbolic link to the file stays the same file. A hard link becomes a separate copy at the first
+save.
+
 ## What's proved
 The proofs cover what the game works out from a board, which is a night's list and your times for
 it. With orders dropped, they hold for the orders that are left. Three things around every rule

@@ -247,6 +247,18 @@ test "a link to a saved game is the same file, and stays a link" with scenarios 
   })
 }
 
+test "a hard link becomes a separate copy at the first save" with scenarios {
+  with_game(() => {
+    game = start_game("--save game 2")
+    on_disk(() => file_details.make_hard_link("game", "other"))
+    _ = say(game, "show")
+    expect_refused("other", "is in use")
+    _ = say(game, "drop A")
+    expect played("--save other") == played("2")
+    quit(game)
+  })
+}
+
 test "whatever fails, the file opens with what was last shown as saved, or the next line's work"
     with scenarios {
   set_time_limit(120s)
