@@ -225,6 +225,31 @@ test "a game that couldn't save doesn't erase what another has saved since" with
   })
 }
 
+// Writes in place, as cp does, so that it's still the same file.
+fn overwrite(path: Path, contents: Str) {
+  on_disk(() => {
+    file = io.open_to_write(path)
+    file.resize(0)
+    file.add(contents)
+  })
+}
+
+fn contents_of(name: Str) -> Text { read_file(name) else panic("the file is missing") }
+
+fn warns(game: HostProcess, line: Str) -> Bool { say(game, line).ends_with("\n\nNot saved.\n\n") }
+
+test "a backup or text that's copied over the file isn't overwritten" with scenarios {
+  with_game(() => {
+    _ = played("--save backup", "A 5:10")
+    copied = each(contents_of("backup"), "flour\n")
+    game = start_game("--save bakery 2")
+    overwrite("bakery", copied)
+    expect warns(game, "A1 5:00")
+    quit(game)
+    expect read_file("bakery") == copied
+  })
+}
+
 test "a file that can't be written is played, unless another game has it" with scenarios {
   with_game(() => {
     game = start_game("--save game 2")
