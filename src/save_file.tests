@@ -22,3 +22,59 @@ test "a save that failed is due again, even if the change is taken back" {
   Fs.free_bytes = 1_000_000
   expect file.keep(found) and io.read("game") == found.encode().bytes
 }
+
+// With so few games, a line often changes nothing, and two games differ in just one digit.
+type FewNights = Int where 1 <= it <= 3
+
+type Contents = empty | text | game(FewNights) | as_it_was | as_it_was_and_more
+type Step = answer(FewNights) | remove | move_over(Contents) | copy_over(Contents)
+
+fn Contents.bytes(self, own: [u8]) -> List<u8> {
+  match self {
+    :empty => []
+    :text => copy "flour".bytes
+    :game(night) => Progress { night }.encode().into_bytes()
+    :as_it_was => own
+    :as_it_was_and_more => concat([own, "\n"])
+  }
+}
+
+fn file_contents() -> List<u8> {
+  io.read("game") catch io.Error { reason: :missing, .. } { [] }
+}
+
+// `own` is what the game last read or saved.
+fn check_answer(edit file: SaveFile, now: Progress, edit own: List<u8>) {
+  before = file_contents()
+  stat = io.stat("game")
+  is_saved = file.keep(now)
+  after = file_contents()
+  if not before.is_empty() and before != own {
+    expect after == before and io.stat("game") == stat
+    return
+  }
+
+  expect is_saved
+  if after != before { own = after }
+}
+
+test "whatever is done to the file, the game saves over nothing but its own" (
+  start: FewNights?,
+  steps: List<Step>,
+) {
+  if start is some(night) { io.save("game", Progress { night }.encode()) }
+  var (file, _) = open("game")
+  var own = file_contents()
+  for step in steps {
+    match step {
+      :answer(night) => check_answer(edit file, Progress { night }, edit own)
+      :remove => io.remove("game")
+      :move_over(contents) => io.save("game", contents.bytes(own))
+      :copy_over(contents) => {
+        in_place = io.open_to_write("game")
+        in_place.resize(0)
+        in_place.add(contents.bytes(own))
+      }
+    }
+  }
+}
