@@ -26,6 +26,8 @@ None.
     about it gives, or after the latest.
 16. Asking for a hint changes nothing: my times, drops and stars are as they were, and so is what
     `undo` takes back.
+17. The game never overwrites something else that was in my file when I typed the line. A file is
+    left alone unless it's empty or holds just what this game last read or saved.
 
 ## Other rules
 - Either baker can do any job. The program hands out bakers, bowls and shelves.
@@ -78,5 +80,7 @@ None.
 - A file is a saved game only if it's byte for byte what the game would write, with times, drops and
   stars that can be had on those nights.
 - If the file's name comes to lead to another file during play, as when a missing folder turns up,
-  the game takes that over only if no other game has it, and it's empty or holds just what this game
-  last read or saved. Otherwise it's left alone, and the screens say "Not saved."
+  the game takes that over only if no other game has it and rule 17 allows. Otherwise the screens
+  say "Not saved."
+- A save that fails at its very end may still have reached the file, so the game counts what it
+  wrote as its own until a save works.

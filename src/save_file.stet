@@ -16,9 +16,9 @@ data NotSaved {}
 
 pub type SaveFile {
   path: Path,
-  locked: io.File?,    // none if it hasn't been writable yet, as in a missing folder
-  contents: List<u8>,  // what this game last read there, or last tried to put there
-  saved: Progress?,    // what the file is sure to hold, or none if a save is due
+  locked: io.File?,     // none if it hasn't been writable yet, as in a missing folder
+  own: List<List<u8>>,  // what this game last read or saved, and what failed saves may have left
+  saved: Progress?,     // what the file is sure to hold, or none if a save is due
 }
 
 fn has_name(file: io.File, path: Path) -> Bool {
@@ -51,7 +51,7 @@ pub fn open(path: Path) -> (SaveFile, Progress) fails Refusal {
     locked = lock_if_writable(path)
     contents = io.read(path) catch io.Error { reason: :missing | :not_folder, .. } { [] }
     found = progress.decode(contents) else fail Refusal.not_a_game
-    (SaveFile { path, locked, contents, saved: found }, found)
+    (SaveFile { path, locked, own: [contents], saved: found }, found)
   } catch io.Error(e) {
     fail if e.reason is :busy { Refusal.in_use } else { Refusal.not_a_game }
   }
@@ -74,19 +74,27 @@ fn write_draft(folder: system.OpenFile, path: Path, contents: [u8]) -> io.File {
   draft
 }
 
-// The name can come to lead to a file that this game hasn't locked, as when its folder turns up or
-// is put back. That file may have progress that this game never read, which a save would erase.
-fn SaveFile.renew_lock(edit self) {
-  if @locked is some(file) and has_name(file, @path) { return }
+// Fails if the file holds anything but this game's own work, since a save would erase that.
+fn SaveFile.read_own(self) -> List<u8> {
+  longest = @own.map(contents => contents.size).max() else panic("the file was read at the start")
+  found = io.read(@path, max_bytes: longest)
+  if not found.is_empty() and not @own.has(found) { fail NotSaved {} }
+  found
+}
 
-  found = lock(@path)
-  contents = found.read_all()
-  if not contents.is_empty() and contents != @contents { fail NotSaved {} }
-  @locked = found
+// Returns what's in the file, or fails unless that's this game's to replace. The name can come to
+// lead to a file that this game hasn't locked, as when its folder turns up or is put back.
+fn SaveFile.reclaim(edit self) -> List<u8> {
+  if @locked is some(file) and has_name(file, @path) { return @read_own() }
+
+  locked = lock(@path)
+  found = @read_own()
+  @locked = locked
+  found
 }
 
 fn SaveFile.write(edit self, contents: [u8]) {
-  @renew_lock()
+  _ = @reclaim()
 
   // A link stays, and the file that it leads to is replaced.
   target = match Disk.save_target(@path) {
@@ -96,10 +104,11 @@ fn SaveFile.write(edit self, contents: [u8]) {
 
   :ok(folder) = Disk.open_to_change(:path(target)) else fail NotSaved {}
   draft = write_draft(folder, target, contents)
-  @contents = contents  // Even a `publish` that fails may have put it there.
+  @own.push_unique(contents)  // Even a `publish` that fails may have put it there.
   :done = Disk.publish(draft.handle, even_if_canceled: true, stays_open: true) else fail NotSaved {}
   @locked = draft
   io.sync_parent(target)
+  @own = [contents]
 }
 
 // Has the next `keep` save, even if nothing has changed.

@@ -23,6 +23,21 @@ test "a save that failed is due again, even if the change is taken back" {
   expect file.keep(found) and io.read("game") == found.encode().bytes
 }
 
+test "wherever two saves in a row fail, the game still knows its own file" {
+  var (file, _) = open("game")
+  expect file.keep(Progress { night: 2 })
+  for night in [3, 4] {
+    calls = each(0..=30)
+    Fs.failing_calls = [calls]
+    is_saved = file.keep(Progress { night })
+    if calls == 30 { expect is_saved and not Fs.failing_calls.is_empty() }  // No call was left out.
+  }
+
+  Fs.failing_calls = []
+  now = Progress { night: each(2, 5) }
+  expect file.keep(now) and io.read("game") == now.encode().bytes
+}
+
 // With so few games, a line often changes nothing, and two games differ in just one digit.
 type FewNights = Int where 1 <= it <= 3
 
