@@ -53,6 +53,11 @@ fn quit(game: HostProcess) {
   expect game.wait_for_exit(1s) == 0
 }
 
+fn kill(game: HostProcess) {
+  game.signal(:kill)
+  _ = game.wait_for_exit(1s)
+}
+
 // A simulated machine starts with one empty folder, and no files.
 fn files() -> List<Text> {
   entries = main_host().run_function(() => io.list(".") catch _ { panic("there's no listing") })
@@ -146,8 +151,7 @@ test "a file is in use from the start of a game to its end, and other files aren
     expect_refused(each("game", "./game"), "is in use")
     expect played("--save other 2") == played("2")
 
-    game.signal(:kill)
-    _ = game.wait_for_exit(1s)
+    kill(game)
     expect played("--save game").ends_with("Stars: 3 of 3.\n\n")
   })
 }
@@ -247,6 +251,86 @@ test "a backup or text that's copied over the file isn't overwritten" with scena
     expect warns(game, "A1 5:00")
     quit(game)
     expect read_file("bakery") == copied
+  })
+}
+
+test "a file that's deleted or emptied is saved again by any line" with scenarios {
+  with_game(() => {
+    is_won_earlier = each(false, true)
+    if is_won_earlier { _ = played("--save bakery", "A 5:10") }
+    game = start_game("--save bakery")
+    if not is_won_earlier { _ = say(game, "A 5:10") }
+    shown = say(game, "show") + say(game, "nights")
+
+    if each(true, false) { on_disk(() => io.remove("bakery")) } else { overwrite("bakery", "") }
+    expect not warns(game, each("nights", "hint", "nonsense"))
+    kill(game)
+    expect played("--save bakery", "nights") == shown and shown.contains("  ***\n")
+  })
+}
+
+test "while the file holds something else, every reply warns, and saving resumes once it's gone"
+    with scenarios {
+  with_game(() => {
+    _ = played("--save other 2", "drop A")
+    game = start_game("--save bakery")
+    _ = say(game, "A 5:10")
+    put = each(contents_of("other"), "flour", contents_of("bakery").replace("310", "311"))
+    if each(true, false) { on_disk(() => io.save("bakery", put)) } else { overwrite("bakery", put) }
+    expect warns(game, "show") and warns(game, "A1 +1") and warns(game, "nonsense")
+    expect read_file("bakery") == put
+
+    on_disk(() => io.remove("bakery"))
+    expect not warns(game, "chart")
+    kill(game)
+    back = played("--save bakery", "nights")
+    expect back.contains(" at 5:11\n  A2 ") and back.contains("  ***\n")
+  })
+}
+
+test "a file that's copied away and back is still this game's" with scenarios {
+  with_game(() => {
+    game = start_game("--save bakery")
+    _ = say(game, "A 5:10")
+    own = contents_of("bakery")
+    if each(true, false) { on_disk(() => io.save("bakery", own)) } else { overwrite("bakery", own) }
+    expect not warns(game, each("next", "show"))
+    expect_refused("bakery", "is in use")
+    expect not warns(game, "night 2")
+    kill(game)
+    expect played("--save bakery") == played("2")
+  })
+}
+
+test "every reply warns while the name leads to nothing that a game could open" with scenarios {
+  with_game(() => {
+    game = start_game("--save bakery 2")
+    obstacle = each("folder", "pipe", "device", "unreadable")
+    on_disk(() => {
+      if obstacle != "unreadable" { io.remove("bakery") }
+      match obstacle {
+        "folder" => io.make_folders("bakery")
+        "pipe" => file_details.make_pipe("bakery", 0o644)
+        "device" => file_details.make_symlink("/dev/null", "bakery")
+        else => file_details.chmod("bakery", 0o200)
+      }
+    })
+
+    expect warns(game, "show") and warns(game, "next")
+    on_disk(() => io.remove("bakery"))
+    expect not warns(game, "show")
+    quit(game)
+    expect played("--save bakery") == played("3")
+  })
+}
+
+test "quit doesn't look at the file" with scenarios {
+  with_game(() => {
+    game = start_game("--save bakery 2")
+    shown = game.stdout()
+    on_disk(() => io.remove("bakery"))
+    quit(game)
+    expect game.stdout() == shown and files().is_empty()
   })
 }
 
