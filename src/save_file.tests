@@ -65,15 +65,20 @@ fn check_answer(edit file: SaveFile, now: Progress, edit own: List<u8>) {
   is_saved = file.keep(now)
   after = file_contents()
   if not before.is_empty() and before != own {
-    expect after == before and io.stat("game") == stat
+    expect not is_saved and after == before and io.stat("game") == stat
     return
   }
 
-  expect is_saved
-  if after != before { own = after }
+  expect is_saved and progress.decode(after) == now
+  expect open("game") fails Refusal.in_use
+  if progress.decode(before) == now {
+    expect after == before and (stat is none or io.stat("game") == stat)
+  } else {
+    own = after
+  }
 }
 
-test "whatever is done to the file, the game saves over nothing but its own" (
+test "whatever is done to the file, the game saves or warns, and overwrites only its own" (
   start: FewNights?,
   steps: List<Step>,
 ) {
