@@ -19,8 +19,8 @@ None.
 12. With orders dropped, every rule above holds for the orders that are left.
 13. A night's stars are the most that any working schedule of mine has earned there. They never go
     down, and nothing else gives them.
-14. Unless I was told "Not saved", I come back to all the times, drops and stars that I was last
-    shown. If the game is killed at any moment, the file still opens, and only an unanswered line
+14. When a reply doesn't say "Not saved.", my file at that moment gives back all my times, drops and
+    stars. If the game is killed at any moment, the file still opens, and only an unanswered line
     can be lost.
 15. No working schedule that keeps my other times starts a job before the earliest time that a hint
     about it gives, or after the latest.
@@ -69,11 +69,15 @@ None.
 - Only the schedule that a whole line leaves on the board earns stars. The victory screen gives that
   schedule's stars, even if the night's best is higher.
 - A night with a time or a drop opens as `show` prints it. One with only stars opens like a new one.
-- A starting NIGHT is saved at once, and can't be undone. Without one, nothing is saved until the
-  first change, so that's the first screen that can say "Not saved."
-- After a save fails, every line tries again, even one that changes nothing. "Not saved." follows
-  each reply and the opening night, but not the welcome.
-- A missing save file is made at the start, empty, so that a second game finds it in use.
+- A starting NIGHT is saved at once, unless the file is a saved game on that night already, and
+  can't be undone. Without one, nothing is saved until the first change.
+- After a save fails, every line tries again, unless the saved game in the file is up to date once
+  more, as after an `undo`. "Not saved." follows each reply and the opening night, but not the
+  welcome.
+- I have something to keep if I have a time, a drop or a star, or am on any night but the first.
+- A missing save file is made at the start or the next line, empty if there's nothing to keep, so
+  that a second game finds it in use.
+- A file that can no longer be read is left alone, and every reply says "Not saved."
 - Only a symbolic link to a save file stays the same file. A folder, a pipe or a device isn't a
   saved game.
 - A saved game that can be read but not written is played, with "Not saved." from the first change.

@@ -63,8 +63,20 @@ opens on that night unless you give another. A missing or empty file is a new ga
 option, no file is read or written.
 
 Each change is saved before its screen is printed, so a kill can lose only a line that wasn't
-answered. If saving fails, play goes on, and each screen ends with "Not saved." until it works
-again. In two cases the game prints only an error, exits with 1, and leaves the file as it is:
+answered. If saving fails, play goes on, and each screen ends with "Not saved." until the file is up
+to date again.
+
+The game looks at the file before every reply, even to a line that changes nothing or is refused.
+- If it's missing or empty, and you have anything to keep, it's saved again.
+- If it's up to date, it isn't written.
+- If it holds anything but what this game last read or saved, such as a backup that you've restored,
+  it's left alone. Play goes on with your own board, and every reply ends with "Not saved." until
+  the file is gone, empty or as it was.
+
+`quit` doesn't look, so the game can't protect a file that's lost after its last reply. Nor can it
+protect one that you put there in the instant that a line is being saved.
+
+In two cases the game prints only an error, exits with 1, and leaves the file as it is:
 - `FILE isn't a saved game`: it can't be read, is cut short, or holds something that the game
   couldn't have saved. Checking takes about a second for every 130 drawn nights in it.
 - `FILE is in use`: another running game has it.
@@ -153,10 +165,9 @@ It's proved that these checks can't be skipped.
 - That a card's brackets are no wider than its order allows.
 - Reading your commands, making their moves, drops and restores, and `undo`.
 - That a night opens with the times and drops that you left there.
-- Saving: that a saved game reads back, that other files are refused, and that one game has a file
-  at a time. It's tried with kills, power cuts, failing disks and a second game, on a simulated
-  machine (src/main.tests), and with kills and second games on a real one (test/save.sh). If the
-  file is deleted or replaced during play, the game doesn't notice until your next change
-  (REVIEWS.md).
+- Saving: that a saved game reads back, that other files are refused or left alone, that a lost file
+  is saved again, and that one game has a file at a time. It's tried with kills, power cuts, failing
+  disks and a second game, on a simulated machine (src/main.tests), with random deletions, moves and
+  copies (src/save_file.tests), and with kills and second games on a real one (test/save.sh).
 - All the printed words and the chart. Schedules at odd minutes are typed in and judged by a plain
   model (src/model.tests), their charts are read back, and the times in printed hints are added up.

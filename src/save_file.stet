@@ -18,7 +18,9 @@ pub type SaveFile {
   path: Path,
   locked: io.File?,     // none if it hasn't been writable yet, as in a missing folder
   own: List<List<u8>>,  // what this game last read or saved, and what failed saves may have left
-  saved: Progress?,     // what the file is sure to hold, or none if a save is due
+  saved: Progress?,     // what `own` gives back, or none if a failed save has left that in doubt
+  // a save has been called for, so an empty file won't do even for a new game
+  is_due: Bool = false,
 }
 
 fn has_name(file: io.File, path: Path) -> Bool {
@@ -28,6 +30,7 @@ fn has_name(file: io.File, path: Path) -> Bool {
 // Makes the file if it's missing. Fails with `busy` if another game has it.
 fn lock(path: Path) -> io.File {
   loop {
+    if io.stat(path) is some(stat) and stat.kind != :file { fail io.error(path, :not_file) }
     file = io.open_to_write(path, durable: false)
     file.lock(0s)
 
@@ -39,7 +42,7 @@ fn lock(path: Path) -> io.File {
 // A file that can't be written can still be played, unless another game has it.
 fn lock_if_writable(path: Path) -> io.File? {
   lock(path) catch e {
-    if e.reason is :busy { fail e }
+    if e.reason is :busy | :not_file { fail e }
     if io.stat(path) is not none { io.open(path).lock(0s, shared: true) }
     none
   }
@@ -47,7 +50,6 @@ fn lock_if_writable(path: Path) -> io.File? {
 
 pub fn open(path: Path) -> (SaveFile, Progress) fails Refusal {
   {
-    if io.stat(path) is some(stat) and stat.kind != :file { fail Refusal.not_a_game }
     locked = lock_if_writable(path)
     contents = io.read(path) catch io.Error { reason: :missing | :not_folder, .. } { [] }
     found = progress.decode(contents) else fail Refusal.not_a_game
@@ -87,14 +89,15 @@ fn SaveFile.read_own(self) -> List<u8> {
 fn SaveFile.reclaim(edit self) -> List<u8> {
   if @locked is some(file) and has_name(file, @path) { return @read_own() }
 
-  locked = lock(@path)
+  locked = lock_if_writable(@path)
   found = @read_own()
   @locked = locked
   found
 }
 
-fn SaveFile.write(edit self, contents: [u8]) {
+fn SaveFile.write(edit self, now: Progress) {
   _ = @reclaim()
+  if @locked is none { fail NotSaved {} }
 
   // A link stays, and the file that it leads to is replaced.
   target = match Disk.save_target(@path) {
@@ -103,23 +106,35 @@ fn SaveFile.write(edit self, contents: [u8]) {
   }
 
   :ok(folder) = Disk.open_to_change(:path(target)) else fail NotSaved {}
+  contents = now.encode().into_bytes()
   draft = write_draft(folder, target, contents)
-  @own.push_unique(contents)  // Even a `publish` that fails may have put it there.
+
+  // Even a `publish` that fails may have put it there.
+  @own.push_unique(contents)
+  @saved = none
   :done = Disk.publish(draft.handle, even_if_canceled: true, stays_open: true) else fail NotSaved {}
   @locked = draft
   io.sync_parent(target)
   @own = [contents]
+  @saved = now
 }
 
-// Has the next `keep` save, even if nothing has changed.
-pub fn SaveFile.mark_unsaved(edit self) { @saved = none }
+fn SaveFile.is_up_to_date(edit self, now: Progress) -> Bool {
+  found = @reclaim() catch io.Error { reason: :missing | :not_folder, .. } { [] }
+  if found.is_empty() { now == Progress {} and not @is_due } else { @saved == now }
+}
 
-// Saves the progress unless it's saved already. Returns false if that fails.
+// Has the next `keep` fill an empty file, even if nothing has been played.
+pub fn SaveFile.mark_unsaved(edit self) { @is_due = true }
+
+// Saves the progress unless the file has it at this moment. Returns false if that fails.
 pub fn SaveFile.keep(edit self, now: Progress) -> Bool {
-  if @saved == now { return true }
+  is_up_to_date = @is_up_to_date(now) catch _ { return false }
+  if not is_up_to_date {
+    @mark_unsaved()
+    @write(now) catch _ { return false }
+  }
 
-  @mark_unsaved()
-  @write(now.encode()) catch _ { return false }
-  @saved = now
+  @is_due = false
   true
 }

@@ -23,6 +23,19 @@ test "a save that failed is due again, even if the change is taken back" {
   expect file.keep(found) and io.read("game") == found.encode().bytes
 }
 
+test "a file that's up to date isn't written again, even for a starting night or after a failure" {
+  io.save("game", Progress { night: 2 }.encode())
+  stat = io.stat("game")
+  var (file, found) = open("game")
+  file.mark_unsaved()
+  expect file.keep(found) and io.stat("game") == stat
+
+  Fs.free_bytes = 0
+  expect not file.keep(Progress { night: 3 })
+  Fs.free_bytes = each(0, 1_000_000)
+  expect file.keep(found) and io.stat("game") == stat
+}
+
 test "wherever two saves in a row fail, the game still knows its own file" {
   var (file, _) = open("game")
   expect file.keep(Progress { night: 2 })
