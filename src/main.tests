@@ -344,6 +344,23 @@ test "a file that can't be written is played, unless another game has it" with s
   })
 }
 
+test "a game has its file from the start, even if it can only read it" with scenarios {
+  with_game(() => {
+    _ = played("--save bakery", "A1 5:10")
+    on_disk(() => file_details.chmod("bakery", 0o444))
+    game = start_game("--save bakery")
+    shown = say(game, "show")
+    expect not shown.contains("Not saved.") and warns(game, "A 5:10")
+    expect played("--save bakery") == shown  // A second game that can only read it may play.
+
+    on_disk(() => file_details.chmod("bakery", 0o644))
+    expect_refused("bakery", "is in use")
+    expect not warns(game, "show")
+    kill(game)
+    expect played("--save bakery").ends_with("Stars: 3 of 3.\n\n")
+  })
+}
+
 test "a link to a saved game is the same file, and stays a link" with scenarios {
   with_game(() => {
     on_disk(() => file_details.make_symlink("game", "link"))
