@@ -1,3 +1,4 @@
+import file_details
 import system { FakeDisk }
 
 with Fs, Disk, FileInfo, FileControl = FakeDisk.new()
@@ -107,6 +108,41 @@ test "whatever is done to the file, the game saves or warns, and overwrites only
         in_place = io.open_to_write("game")
         in_place.resize(0)
         in_place.add(contents.bytes(own))
+      }
+    }
+  }
+}
+
+type Seat = Int where 0 <= it <= 2
+type Turn = start_or_quit(Seat) | change(Seat) | flip_mode
+
+test "whoever starts, saves or quits, games share a file only while they can only read it" (
+  turns: List<Turn>,
+) {
+  io.save("game", "")
+  file_details.chmod("game", 0o444)
+  var games: List<SaveFile?> = [none, none, none], is_writable = false, writer: Seat? = none
+  for index, turn in turns {
+    running = games.count(game => game is not none)
+    match turn {
+      :start_or_quit(seat) if games[seat] is not none => {
+        games[seat] = none
+        if writer == seat { writer = none }
+      }
+      :start_or_quit(seat) => if running == 0 or (not is_writable and writer is none) {
+        games[seat] = open("game").0
+        if is_writable { writer = seat }
+      } else {
+        expect open("game") fails Refusal.in_use
+      }
+      :change(seat) => if edit games[seat] is some(file) {
+        is_saved = file.keep(Progress { night: index + 2 })
+        expect is_saved == (is_writable and running == 1)
+        if is_saved { writer = seat }
+      }
+      :flip_mode => {
+        is_writable = not is_writable
+        file_details.chmod("game", if is_writable { 0o644 } else { 0o444 })
       }
     }
   }
