@@ -81,6 +81,8 @@ None.
 - Only a symbolic link to a save file stays the same file. A folder, a pipe or a device isn't a
   saved game.
 - A saved game that can be read but not written is played, with "Not saved." from the first change.
+- If two games are playing a read-only file when it's made writable, both have it, so neither saves
+  until the other has quit.
 - A file is a saved game only if it's byte for byte what the game would write, with times, drops and
   stars that can be had on those nights.
 - If the file's name comes to lead to another file during play, as when a missing folder turns up,

@@ -79,7 +79,9 @@ protect one that you put there in the instant that a line is being saved.
 In two cases the game prints only an error, exits with 1, and leaves the file as it is:
 - `FILE isn't a saved game`: it can't be read, is cut short, or holds something that the game
   couldn't have saved. Checking takes about a second for every 130 drawn nights in it.
-- `FILE is in use`: another running game has it.
+- `FILE is in use`: another running game has it. A game has its file from the start, even if it can
+  only read it, and saves at its next line once it can write. Two games that can only read a file
+  may both play, but neither can save while the other is running.
 
 A symbolic link to the file stays the same file. A hard link becomes a separate copy at the first
 save.
