@@ -1,4 +1,5 @@
 import random
+import ./commands
 import ./model
 import ./puzzles { Puzzle }
 import ./samples { plan_of }
@@ -30,7 +31,7 @@ test "a night with too few bowls and two heats" {
     No bowl!   |  . B1==~~    .     .     |
     Shelf 1    |  .     .     A3######    |
     Shelf 2    |  .     .     . B3####    |
-    Oven heat  |  .     .     ???-----    |
+    Oven heat  |  .     .     --??????    |
     Clashes    |  . !!!!.     . !!!!!!    |
     """
 }
@@ -71,4 +72,46 @@ test "at odd minutes, each job is drawn once, at its time, on a row that the kit
     expect label_columns(lines, ["Bowl"], job.label)
       == if job.step.need is :bowl { once } else { [] }
   }
+}
+
+// The cells of the heat row, after a line of moves on an empty board.
+fn heats_after(number: puzzles.Number, line: Str) -> Text {
+  night = Puzzle(number).night
+  :moves(moves) = commands.parse(night, line) else panic("the line isn't moves")
+  heat_cells(night, commands.after(night, night.blank_plan(), moves))
+}
+
+fn heat_cells(night: Night, plan: [Minute?]) -> Text {
+  lines = draw(night, plan)
+  row = lines.first_where(line => line.starts_with("Oven heat")) else panic("there's no heat row")
+  row[name_width + 1..row.size - 1]
+}
+
+test "two heats are marked where they clash, and each heat is shown before and after" {
+  expect heats_after(7, "B 3:33 E 4:01 F2 5:02")
+    == "  .     .     .     .     .    220----?????200--  .     .     "
+  expect heats_after(7, "B3 4:40 F2 4:50")
+    == "  .     .     .     .     .   220-????220-  .     .     .     "
+  expect heats_after(7, "F2 4:50 C3 5:05 E4 5:15 D3 5:20")
+    == "  .     .     .     .     .     . 200-. 200---????180-  .     "
+  expect heats_after(7, "F2 4:50 C3 5:05 E4 5:15 D3 5:20 F4 5:35")
+    == "  .     .     .     .     .     . 200-. 200---????180-----    "
+  expect heats_after(2, "A3 5:20 B3 5:35") == "  .     . 180---??220-    "
+  expect heats_after(2, "A3 5:20 B3 5:40") == "  .     . 180-----220---  "
+}
+
+test "a clash of heats that's very short or off the chart has one mark" {
+  expect heats_after(2, "A3 5:21 B3 5:40") == "  .     . 180-----?220--  "
+  expect heats_after(2, "A3 5:20 B3 5:39") == "  .     . 180----?220--   "
+  expect heats_after(2, "A3 5:45 B3 6:00") == "  .     .     .     180--?"
+  expect heats_after(2, "A3 4:30 B3 4:35") == "? .     .     .     .     "
+}
+
+test "a spell with fewer than three columns is just dashes" {
+  expect heats_after(2, "A3 5:20 B3 5:30") == "  .     . 180-????--.     "
+  expect heats_after(2, "A3 5:20 B3 5:20") == "  .     . ??????--  .     "
+  expect heats_after(2, "A3 5:22 B3 5:28") == "  .     . 180?????- .     "
+  expect heats_after(2, "A3 5:20 B3 5:55") == "  .     . 180-----  .   --"
+  expect heats_after(91, "C4 5:05 B3 5:10")
+    == "  .     .     .     .     .     .     . --????200-.     .     "
 }
