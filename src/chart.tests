@@ -1,6 +1,7 @@
 import random
 import ./commands
 import ./model
+import ./night { Plan }
 import ./puzzles { Puzzle }
 import ./samples { plan_of }
 
@@ -114,4 +115,65 @@ test "a spell with fewer than three columns is just dashes" {
   expect heats_after(2, "A3 5:20 B3 5:55") == "  .     . 180-----  .   --"
   expect heats_after(91, "C4 5:05 B3 5:10")
     == "  .     .     .     .     .     .     . --????200-.     .     "
+}
+
+// The jobs that are in the oven in a minute, with their heats.
+fn trays_at(night: Night, plan: [Minute?], minute: Int) -> List<(Size, Int)> {
+  var trays = List<(Size, Int)>()
+  for index, job in night.jobs {
+    start = plan[index] else continue
+    if job.step.need is :oven(heat) and start <= minute < start + job.step.minutes {
+      trays.push((index, heat))
+    }
+  }
+
+  trays
+}
+
+type HeatCell = cold | mixed | steady(heat: Int, since: Int)
+
+// Watches the oven minute by minute. A column shows its last minute, unless a clash begins in it.
+fn watch_oven(night: Night, plan: [Minute?]) -> List<HeatCell> {
+  var cells = List.filled((360 - night.arrival) * 2 / 5, HeatCell.cold), since = 0
+  for minute in 0..7 * 60 {
+    trays = trays_at(night, plan, minute)
+    before = trays_at(night, plan, minute - 1)
+    if not trays.any(tray => before.has(tray)) { since = minute }
+    (_, heat) = trays.first() else continue
+    is_mixed = trays.any(tray => tray.1 != heat)
+
+    at = ((minute - night.arrival) * 2 / 5).clamp(0, cells.size - 1)
+    ends_column = night.arrival <= minute < 360 and (minute + 1 - night.arrival) * 2 / 5 > at
+    if is_mixed {
+      if ends_column or trays != before { cells[at] = :mixed }
+    } else if ends_column and cells[at] != :mixed {
+      cells[at] = :steady(heat, since)
+    }
+  }
+
+  cells
+}
+
+test "wherever the trays go, each heat is whole and true, and ? marks just the clashes of heat" {
+  number = each(2, 4, 7, 91)
+  night = Puzzle(number).night
+  var rng = random.new(number)
+
+  // The trays crowd around the chart's start or its end, or are spread over the night.
+  (first, last) = each((night.arrival - 40, night.arrival + 30), (310, 360), (night.arrival, 360))
+  for _ in 0..50 {
+    plan: Plan =
+      night.jobs.map(_ => if rng.below(4) == 0 { none } else { Minute(rng.between(first, last)) })
+    var expected = ""
+    for run in watch_oven(night, plan).chunks_by(cell => cell) {
+      expected += match run[0] {
+        :cold => " ".repeat(run.size)
+        :mixed => "?".repeat(run.size)
+        :steady(heat, _) if run.size >= 3 => "{heat}".pad_end(run.size, '-')
+        :steady(_, _) => "-".repeat(run.size)
+      }
+    }
+
+    expect heat_cells(night, plan).replace(".", " ") == expected
+  }
 }
