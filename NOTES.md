@@ -28,6 +28,7 @@ None.
     `undo` takes back.
 17. The game never overwrites something else that was in my file when I typed the line. A file is
     left alone unless it's empty or holds just what this game last read or saved.
+18. Every heat on the chart is whole and true, and `?` marks just the clashes of heat.
 
 ## Other rules
 - Either baker can do any job. The program hands out bakers, bowls and shelves.
@@ -47,6 +48,8 @@ None.
   before it. Mistimed jobs are listed in order, each one's start before what follows it.
 - A clash across jobs with no time puts one `!` where the job that "can't start" starts, or in the
   nearest column of the chart.
+- In the heat row, trays that overlap at one heat share a spell, and a tray that goes in as the last
+  comes out starts a new one. A spell's heat is given again after each clash that interrupts it.
 - A dough keeps its bowl from the start of its mixing until its next job starts, and at least until
   the mixing ends.
 - Until a dough's next job has a time, its bowl counts as taken for the shortest wait.

@@ -23,12 +23,15 @@ has the rest. On night 2, `A 5:00 B 5:00` draws this, below the two recipe cards
     No bowl!   |  B1==~~.     .     .     |
     Shelf 1    |  .     .   A3######.     |
     Shelf 2    |  .     .     B3####.     |
-    Oven heat  |  .     .   ???-----.     |
+    Oven heat  |  .     .   --??????.     |
     Clashes    |  !!!!!!.     !!!!!!.     |
     = hands   # oven   ~ waiting   ! clash   (two columns are five minutes)
 
     ! No bowl: from 5:00 to 5:15, A1 and B1 each need one, and the kitchen has 1.
     ! Two heats: from 5:30 to 5:45, A3 needs 180 and B3 needs 220.
+
+"Oven heat" has `?` just where a "Two heats" clash has its `!`. In the columns that are left, each
+spell at one heat is drawn as its heat and then dashes, or just dashes if it has fewer than three.
 
 ## A hint about one job
 `hint A1` gives the earliest and the latest minute at which A1 starts in any working schedule that
@@ -173,3 +176,4 @@ It's proved that these checks can't be skipped.
   copies (src/save_file.tests), and with kills and second games on a real one (test/save.sh).
 - All the printed words and the chart. Schedules at odd minutes are typed in and judged by a plain
   model (src/model.tests), their charts are read back, and the times in printed hints are added up.
+  The heat row of random boards is compared with a minute-by-minute model (src/chart.tests).

@@ -28,18 +28,25 @@ fn Row.new(night: Night) -> Row {
   row
 }
 
-// Fills a span, beginning with its label. What's outside the night is cut off.
+// A span's first column, and the one after its last. What's outside the night is cut off.
+fn Row.columns(self, span: Span) -> (Int, Int) {
+  (max(column(@arrival, span.from), 0), min(column(@arrival, span.until), @cells.size))
+}
+
+fn Row.paint_columns(edit self, first: Int, end: Int, fill: u8, label: Str) {
+  for at in first..end { @cells[at] = label.get(at - first) else fill }
+}
+
+// Fills a span, beginning with its label.
 fn Row.paint(edit self, span: Span, fill: u8, label: Str = "") {
-  first = max(column(@arrival, span.from), 0)
-  for at in first..min(column(@arrival, span.until), @cells.size) {
-    @cells[at] = label.get(at - first) else fill
-  }
+  (first, end) = @columns(span)
+  @paint_columns(first, end, fill, label)
 }
 
 // Marks at least one column, however short the span is, or far outside the night.
-fn Row.flag(edit self, span: Span) {
-  @paint(span, '!')
-  @cells[column(@arrival, span.from).clamp(0, @cells.size - 1)] = '!'
+fn Row.flag(edit self, span: Span, mark: u8) {
+  @paint(span, mark)
+  @cells[column(@arrival, span.from).clamp(0, @cells.size - 1)] = mark
 }
 
 fn Row.line(self, name: Str) -> Text { "{name.pad_end(name_width)}|{@cells.utf8_lossy()}|" }
@@ -98,33 +105,44 @@ fn resource_lines(night: Night, plan: [Minute?], resource: Resource) -> List<Tex
   List.filled_by(rows.size, unit => rows[unit].line(unit_name(night, resource, unit)))
 }
 
-// A time that the oven spends at one heat. It has none if its trays need different ones.
-data Stretch { heat: Int?, span: Span }
+// Trays that overlap at one heat share a spell. Spells at different heats overlap where they clash.
+data Spell { heat: Int, span: Span }
 
-fn stretches(night: Night, plan: [Minute?]) -> List<Stretch> {
-  var found = List<Stretch>()
+fn spells(night: Night, plan: [Minute?]) -> List<Spell> {
+  var found = List<Spell>()
   for tray in rota.bookings(night, plan, :shelf) {
     :oven(heat) = night.jobs[tray.job].step.need else panic("only baking takes a shelf")
-    if edit found.last() is some(last) {
+    if edit found.last_where(spell => spell.heat == heat) is some(last) {
       if tray.span.from < last.span.until {
-        if last.heat != heat { last.heat = none }
         last.span.until = max(last.span.until, tray.span.until)
         continue
       }
     }
 
-    found.push(Stretch { heat, span: tray.span })
+    found.push(Spell { heat, span: tray.span })
   }
 
   found
 }
 
-fn heat_line(night: Night, plan: [Minute?]) -> Text {
+// Draws a spell in each run of its columns that no clash has marked, with its heat if that fits.
+fn Row.paint_spell(edit self, spell: Spell) {
+  label = "{spell.heat}"
+  var (first, end) = @columns(spell.span)
+  while first < end {
+    width = @cells[first..end].find_or_end('?')
+    @paint_columns(first, first + width, '-', if width >= label.size { label } else { "" })
+    first += width + 1
+  }
+}
+
+fn heat_line(night: Night, plan: [Minute?], clashes: [Clash]) -> Text {
   var row = Row(night)
-  for stretch in stretches(night, plan) {
-    row.paint(stretch.span, '-', stretch.heat.map(heat => "{heat}") else "???")
+  for clash in clashes {
+    if clash is :overlap(:two_heats, _, span) { row.flag(span, '?') }
   }
 
+  for spell in spells(night, plan) { row.paint_spell(spell) }
   row.line("Oven heat")
 }
 
@@ -154,12 +172,12 @@ pub fn draw(night: Night, plan: [Minute?]) -> List<Text> {
   for order in night.orders_left() { lines.push(order_line(night, plan, order)) }
   lines.push(rule.line(""))
   for resource in Resource.all { lines += resource_lines(night, plan, resource) }
-  lines.push(heat_line(night, plan))
 
   clashes = referee.clashes(night, plan)
+  lines.push(heat_line(night, plan, clashes))
   if not clashes.is_empty() {
     var row = Row(night)
-    for clash in clashes { row.flag(clash_span(night, plan, clash)) }
+    for clash in clashes { row.flag(clash_span(night, plan, clash), '!') }
     lines.push(row.line("Clashes"))
   }
 
