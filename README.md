@@ -173,7 +173,8 @@ It's proved that these checks can't be skipped.
 - Saving: that a saved game reads back, that other files are refused or left alone, that a lost file
   is saved again, and that one game has a file at a time. It's tried with kills, power cuts, failing
   disks and a second game, on a simulated machine (src/main.tests), with random deletions, moves and
-  copies (src/save_file.tests), and with kills and second games on a real one (test/save.sh).
+  copies (src/save_file.tests), and with kills, second games and lost files on a real disk
+  (test/save.sh).
 - All the printed words and the chart. Schedules at odd minutes are typed in and judged by a plain
   model (src/model.tests), their charts are read back, and the times in printed hints are added up.
   The heat row of random boards is compared with a minute-by-minute model (src/chart.tests).

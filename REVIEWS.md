@@ -75,3 +75,6 @@ That review's bug and its three questions are still open.
 - 20,000 saved moves, in 6 MB of memory, and then as many `undo`s.
 - The gaps that are named: a file with 1,000 started nights took 11 seconds to open, and a chain that
   ends "where you put it" can have slack (night 2, `drop B`, `A3 5:25`). Neither did any harm.
+
+## Since these reviews
+The owner has decided every point above, and the bug is fixed. README.md and NOTES.md have the rules.

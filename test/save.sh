@@ -51,6 +51,30 @@ if grep -q 'Not saved' out; then die "the first game couldn't save"; fi
 "$PROGRAM" --save game < /dev/null > back
 [ -L link ] && [ "$(last_time back)" -eq 360 ] || die "the first game's moves were lost"
 
+# A lost file is saved again by a line that changes nothing, and any other is left alone.
+expect_warnings() {
+  : > out
+  echo "$1" >&3
+  for _ in $(seq 1 1000); do grep -q '^Stars: ' out && break; sleep 0.01; done
+  grep -q '^Stars: ' out && [ "$(grep -c '^Not saved' out)" -eq "$2" ] || die "$3: $(cat out)"
+}
+
+"$PROGRAM" --save bakery < keys >> out &
+exec 3> keys
+expect_warnings 'A 5:10' 0 "the win wasn't saved"
+cp bakery won
+for put in cp mv; do
+  cp game backup
+  $put backup bakery
+  expect_warnings show 1 "the $put wasn't noticed"
+  cmp game bakery
+  rm bakery
+  expect_warnings show 0 "the lost file wasn't saved again"
+  cmp won bakery
+done
+exec 3>&-
+wait $!
+
 # A pipe is refused, and isn't waited for.
 [ "$("$PROGRAM" --save keys 2>&1)" = "keys isn't a saved game" ] || die "a pipe wasn't refused"
 
