@@ -79,6 +79,38 @@ test "typing in the answer wins" {
   expect game.say(moves.join(" ")).contains(victory)
 }
 
+test "? is help, a time can be typed in several ways, and an empty line draws the chart" {
+  var game = Game(1)
+  expect game.say("?") == screens.help
+  won = game.say("a1 510, A2 5.25 A3 05:40")
+  drawn = game.say("")
+  expect drawn == game.say("chart") and drawn.contains(victory)
+  expect won == """
+    A Scones
+      A1 mix    10 min  hands, bowl  then rest 5-15 min    at 5:10
+      A2 cut    15 min  hands        then stand 0-10 min   at 5:25
+      A3 bake   15 min  oven 220     then cool 5-25 min    at 5:40
+
+    {drawn}
+    """
+  expect game.say("hint") == "Your schedule works. Type next for another night."
+}
+
+test "each mistake is named, and leaves nothing to undo" {
+  var game = Game(2)
+  expect game.say("a1") == "Give it a time, as in A1 4:55."
+  expect game.say("A1 6:01") == "\"6:01\" isn't a time from 0:00 to 6:00."
+  expect game.say("A1 +x") == "\"+x\" isn't a number of minutes, such as +5."
+  expect game.say("A1 +5") == "A1 has no time to move yet."
+  expect game.say("A 5:36") == "A3 would start after 6:00."
+  expect game.say("A1 0:00 A1 -1") == "A1 would start before midnight."
+  expect game.say("A1 4:55 C1 5:00")
+    == "\"c1\" isn't one of tonight's jobs or orders. Type help to see the commands."
+  expect game.say("night 0") == "Give a night's number, as in night 3."
+  expect game.say("undo 2") == "Type undo by itself."
+  expect game.say("undo") == "There's nothing to undo."
+}
+
 test "a line with a mistake changes nothing" {
   var game = Game(1)
   _ = game.say(each("A1 5:10 A9 5:00", "A1 5:10 A2 +5"))
@@ -147,10 +179,67 @@ test "a hint shows a chain with no slack" {
     Try A1 4:55
     """
   _ = game.say("A3 5:20 B 5:10")
-  expect game.say("hint").starts_with("All your times can stay.")
-  expect game.say("hint").contains("  5:20  A3 (bake the muffins), where you put it\n")
+  expect game.say("hint") == """
+    All your times can stay. One way to finish has this chain, with no slack left:
+
+      4:55  A1 (mix the muffins)
+       |      takes 15 min, and ends just in time for
+      5:10  A2 (spoon the muffins)
+       |      takes 10 min, and ends just in time for
+      5:20  A3 (bake the muffins), where you put it
+
+    Try A1 4:55
+    """
   _ = game.say("B3 5:25")
   expect game.say("hint").starts_with("Dead end: no working schedule has B3 at 5:25. One way")
+}
+
+test "a dead end's hint names the times that can't go together" {
+  var game = Game(5)
+  expect game.judge("C2 4:30 B2 4:30")
+    == "No clashes so far. Still to place: A1 A2 A3 B1 B3 B4 C1 C3 C4 D1 D2 D3"
+  expect game.say("hint") == """
+    Dead end: no working schedule has C2 at 4:30 along with B2 at 4:30. One way to
+    finish has this chain, with no slack left:
+
+      4:15  C1 (line the custard tarts)
+       |      takes 20 min, then needs 10 min to chill
+      4:45  C2 (bake the custard tarts)
+       |      takes 10 min, and comes out just in time to change the heat for
+      4:55  A3 (bake the focaccia)
+       |      takes 20 min, and comes out just in time to change the heat for
+      5:15  D3 (bake the apple turnovers)
+       |      takes 20 min, and comes out just in time to change the heat for
+      5:35  C4 (bake the custard tarts)
+       |      takes 15 min, then needs 10 min to cool
+      6:00  opening time
+
+    Try C2 4:45
+    """
+}
+
+test "a dead end's chain can run back to a dough that can't wait, and on through its bowl" {
+  var game = Game(4)
+  expect game.judge("B3 5:15")
+    == "No clashes so far. Still to place: A1 A2 A3 B1 B2 B4 C1 C2 C3 D1 D2 D3"
+  expect game.say("hint") == """
+    Dead end: no working schedule has B3 at 5:15. One way to finish has this chain,
+    with no slack left:
+
+      5:10  B3 (bake the cinnamon buns)
+       |      can't wait, having had its full 20 min to prove since
+      4:35  B2 (roll the cinnamon buns)
+       |      empties its bowl just in time for
+      4:35  C1 (mix the focaccia)
+       |      takes 10 min, then needs 30 min to rise
+      5:15  C2 (dimple the focaccia)
+       |      takes 10 min, then needs 10 min to prove
+      5:35  C3 (bake the focaccia)
+       |      takes 20 min, then needs 5 min to cool
+      6:00  opening time
+
+    Try B3 5:10
+    """
 }
 
 test "typing what each hint says to try wins" {
@@ -253,6 +342,67 @@ test "a hint needs just one of tonight's jobs" {
 fn Game.judge(edit self, line: Str) -> Text {
   (above, some(below)) = @say(line).cut_text("{chart.legend}\n\n") else panic("there's no chart")
   (above.lines().filter(row => row.starts_with("Clashes")) + [below]).join("\n")
+}
+
+test "a tray with no shelf gets a row of its own, and one that can't cool by six is marked there" {
+  var game = Game(6)
+  expect game.say("A3 5:30 B3 5:15 D3 5:41").ends_with("""
+                    3:45  4:00  4:15  4:30  4:45  5:00  5:15  5:30  5:45  6:00
+    A Baguettes|    .     .     .     .     .     .     .     A3######~~~~|
+    B Cottage  |    .     .     .     .     .     .     B3##########~~~~~~|
+    C Pretzels |    .     .     .     .     .     .     .     .     .     |
+    D Scones   |    .     .     .     .     .     .     .     .   D3####~~|
+    E Turnovers|    .     .     .     .     .     .     .     .     .     |
+               |----------------------------------------------------------|
+    Ana        |    .     .     .     .     .     .     .     .     .     |
+    Ben        |    .     .     .     .     .     .     .     .     .     |
+    Bowl 1     |    .     .     .     .     .     .     .     .     .     |
+    Bowl 2     |    .     .     .     .     .     .     .     .     .     |
+    Shelf 1    |    .     .     .     .     .     .     B3##########.     |
+    Shelf 2    |    .     .     .     .     .     .     .     A3######    |
+    No shelf!  |    .     .     .     .     .     .     .     .   D3####  |
+    Oven heat  |    .     .     .     .     .     .     220-------------  |
+    Clashes    |    .     .     .     .     .     .     .     .   !!.    !|
+    = hands   # oven   ~ waiting   ! clash   (two columns are five minutes)
+
+    ! Not ready: D3 (bake the scones) ends at 5:56, then needs 5 min to cool. The
+      shop opens at 6:00.
+    ! No shelf: from 5:41 to 5:45, A3, B3 and D3 each need one, and the kitchen has
+      2.
+    Still to place: A1 A2 B1 B2 C1 C2 C3 C4 D1 D2 E1 E2 E3
+    """)
+}
+
+test "a dough that waits a minute too long is marked where it spoils" {
+  var game = Game(6)
+  for line in ["A3 5:30 B3 5:15 D3 5:41", "clear"] { _ = game.say(line) }
+  expect game.say("D1 4:40 D2 5:06") == """
+    D Scones
+      D1 mix    10 min  hands, bowl  then rest 5-15 min    at 4:40
+      D2 cut    15 min  hands        then stand 0-10 min   at 5:06
+      D3 bake   15 min  oven 220     then cool 5-25 min    (no time fits)
+
+                    3:45  4:00  4:15  4:30  4:45  5:00  5:15  5:30  5:45  6:00
+    A Baguettes|    .     .     .     .     .     .     .     .     .     |
+    B Cottage  |    .     .     .     .     .     .     .     .     .     |
+    C Pretzels |    .     .     .     .     .     .     .     .     .     |
+    D Scones   |    .     .     .     .   D1==~~~~~~D2====    .     .     |
+    E Turnovers|    .     .     .     .     .     .     .     .     .     |
+               |----------------------------------------------------------|
+    Ana        |    .     .     .     .   D1==    . D2====    .     .     |
+    Ben        |    .     .     .     .     .     .     .     .     .     |
+    Bowl 1     |    .     .     .     .   D1==~~~~~~    .     .     .     |
+    Bowl 2     |    .     .     .     .     .     .     .     .     .     |
+    Shelf 1    |    .     .     .     .     .     .     .     .     .     |
+    Shelf 2    |    .     .     .     .     .     .     .     .     .     |
+    Oven heat  |    .     .     .     .     .     .     .     .     .     |
+    Clashes    |    .     .     .     .     .     . !   .     .     .     |
+    = hands   # oven   ~ waiting   ! clash   (two columns are five minutes)
+
+    ! Spoiled: after D1 (mix the scones), the limit is 15 min to rest, but D2 leaves
+      it for 16 min, until 5:06.
+    Still to place: A1 A2 A3 B1 B2 B3 C1 C2 C3 C4 D3 E1 E2 E3
+    """
 }
 
 test "baking before mixing clashes, though the job between has no time" {

@@ -4,6 +4,7 @@ import server/scenarios {
   CommandResult, HostProcess, becomes_true, check_concurrent, main_host, read_file, run_command,
   start_command, write_file,
 }
+import ./samples { saved_game }
 
 fn with_game(scene: fn()) { scenarios.run(main, autostart: false, scene) }
 
@@ -24,6 +25,12 @@ test "the command line chooses the night, and the game ends with its input" with
     expect played.exit_code == 0 and played.stdout.contains("Night 3: Who has the bowl?")
     expect played.stdout.contains("night 7  The wedding breakfast")
     expect run_command("0").exit_code == 2
+  })
+}
+
+test "nothing is read after quit" with scenarios {
+  with_game(() => {
+    expect played("", "A 5:10\nquit\nnext\n") == played("", "A 5:10")
   })
 }
 
@@ -88,6 +95,23 @@ test "a saved game opens on its night, with every night's times, drops and stars
   })
 }
 
+test "a game that an earlier version saved still opens" with scenarios {
+  with_game(() => {
+    write_file("bakery", saved_game)
+    moves = """
+      A 5:10
+      night 3
+      drop C
+      A1 3:45 A2 4:30 A3 5:10 B1 4:30 B2 5:10 B3 5:35
+      night 2
+      drop A
+      B1 5:07
+      """
+    expect played("", moves) + played("--save bakery", "nights\nnext")
+      == played("", "{moves}\nshow\nnights\nnext")
+  })
+}
+
 test "a starting night is saved, and keeps the other nights" with scenarios {
   with_game(() => {
     if each(true, false) { write_file("game", "") }
@@ -114,6 +138,7 @@ test "in a missing folder, play goes on, and each screen says that it's not save
       "B3\n\nNot saved.\n\nYou can drop two orders at most, and must keep one.\n\nNot saved.\n\n"
     )
     expect played("--save nowhere/game 1") == played("") + "Not saved.\n\n"
+    expect played("--save nowhere/game 1", "nights").ends_with("up again.\n\nNot saved.\n\n")
     expect played("--save nowhere/game", "A 5:10") == played("", "A 5:10") + "Not saved.\n\n"
   })
 }

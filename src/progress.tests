@@ -1,22 +1,21 @@
-// Night 2 has the muffins dropped and B1 at 5:07. Night 3 was won, and its scones are dropped now.
-const sample = `{"night":2,"attempts":[[2,{"dropped":[0],"plan":[307,null,null]}],[3,{"dropped":[2],"plan":[225,270,310,270,310,335]}]],"stars":[[3,2],[1,3]]}`
-  + "\n"
+import ./samples { saved_game }
 
 test "a saved game reads back" {
-  found = decode(sample) else panic("the sample was refused")
+  found = decode(saved_game) else panic("the sample was refused")
   expect found.night == 2 and found.stars == Map.of_pairs([(1, 3), (3, 2)])
   expect found.attempts.get(2) == Attempt { dropped: Set.of([0]), plan: [307, none, none] }
-  expect found.encode() == sample
+  expect found.encode() == saved_game
 }
 
 test "an empty file is a new game, and one that's cut short anywhere else is refused" {
   expect decode("") == Progress {}
-  for size in 1..sample.size { expect decode(sample[..size]) is none }
+  for size in 1..saved_game.size { expect decode(saved_game[..size]) is none }
 }
 
 test "other files are refused" {
-  expect decode(each("flour\neggs\n", "\n", "\{}\n", "[]\n", sample + "\n", sample + sample))
-    is none
+  expect decode(
+    each("flour\neggs\n", "\n", "\{}\n", "[]\n", saved_game + "\n", saved_game + saved_game)
+  ) is none
   expect decode("[".repeat(1_000_000)) is none
 }
 
@@ -42,6 +41,6 @@ test "what no play could have saved is refused" {
     ("[3,2],", "[3,1],"),  // fewer stars than the schedule that's there earns
     ("[3,2],", ""),
   )
-  expect sample.count(right) == 1
-  expect decode(sample.replace(right, wrong)) is none
+  expect saved_game.count(right) == 1
+  expect decode(saved_game.replace(right, wrong)) is none
 }
