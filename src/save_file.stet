@@ -5,6 +5,7 @@
 // steps of a save itself, and locks the new file before it has the name.
 import io
 import system
+import ./file_lock { FileLock }
 import ./progress { Progress }
 
 pub table Refusal | message: Str {
@@ -14,42 +15,23 @@ pub table Refusal | message: Str {
 
 data NotSaved {}
 
-// Games that can only read a file share its lock. A game has to have it alone to save.
-type Lock { file: io.File, is_shared: Bool }
-
 pub type SaveFile {
   path: Path,
-  locked: Lock?,         // none if there's been no file to lock, as in a missing folder
+  lock: FileLock,
   own: List<List<u8>>,   // what this game last read or saved, and what failed saves may have left
   saved: Progress?,      // what `own` gives back, or none if a failed save has left that in doubt
   is_due: Bool = false,  // a save was called for, so an empty file won't do even for a new game
 }
 
-fn has_name(file: io.File, path: Path) -> Bool {
-  io.stat(path) is some(named) and named.is_same_file(file.stat())
-}
-
-// Makes the file if it's missing and can be made. Fails with `busy` if another game has it.
-fn lock(path: Path) -> Lock {
-  loop {
-    if io.stat(path) is some(stat) and stat.kind != :file { fail io.error(path, :not_file) }
-    (file, is_shared) = (io.open_to_write(path, durable: false), false) catch _ {
-      (io.open(path), true)
-    }
-
-    file.lock(0s, shared: is_shared)
-
-    // If not, another game has just saved, and this is the file that it let go of.
-    if has_name(file, path) { return Lock { file, is_shared } }
-  }
-}
-
 pub fn open(path: Path) -> (SaveFile, Progress) fails Refusal {
   {
-    locked: Lock? = lock(path) catch io.Error { reason: :missing | :not_folder, .. } { none }
+    lock = FileLock.acquire(path) catch io.Error { reason: :missing | :not_folder, .. } {
+      FileLock.unheld()
+    }
+
     contents = io.read(path) catch io.Error { reason: :missing | :not_folder, .. } { [] }
     found = progress.decode(contents) else fail Refusal.not_a_game
-    (SaveFile { path, locked, own: [contents], saved: found }, found)
+    (SaveFile { path, lock, own: [contents], saved: found }, found)
   } catch io.Error(e) {
     fail if e.reason is :busy { Refusal.in_use } else { Refusal.not_a_game }
   }
@@ -83,34 +65,17 @@ fn SaveFile.read_own(self) -> List<u8> {
 // Returns what's in the file, or fails unless that's this game's to replace. The name can come to
 // lead to a file that this game hasn't locked, as when its folder turns up or is put back.
 fn SaveFile.reclaim(edit self) -> List<u8> {
-  if @locked is some(held) and has_name(held.file, @path) { return @read_own() }
+  if @lock.is_on(@path) { return @read_own() }
 
-  locked = lock(@path)
+  lock = FileLock.acquire(@path)
   found = @read_own()
-  @locked = locked
+  @lock = lock
   found
-}
-
-// Fails, and goes on sharing the lock, if the file is still read-only or another reader has it.
-fn SaveFile.stop_sharing(edit self) {
-  if @locked?.is_shared == false { return }
-
-  // It takes a handle that can write. That joins the lock first, so the file is never left free.
-  file = io.open_to_write(@path, create: false, durable: false)
-  file.lock(0s, shared: true)
-  @locked = none
-  file.lock(0s) catch e {
-    file.lock(0s, shared: true)  // A lock that fails to change its kind is lost.
-    @locked = Lock { file, is_shared: true }
-    fail e
-  }
-
-  @locked = Lock { file, is_shared: false }
 }
 
 fn SaveFile.write(edit self, now: Progress) {
   _ = @reclaim()
-  @stop_sharing()
+  @lock.make_exclusive(@path)
 
   // A link stays, and the file that it leads to is replaced.
   target = match Disk.save_target(@path) {
@@ -126,7 +91,7 @@ fn SaveFile.write(edit self, now: Progress) {
   @own.push_unique(contents)
   @saved = none
   :done = Disk.publish(draft.handle, even_if_canceled: true, stays_open: true) else fail NotSaved {}
-  @locked = Lock { file: draft, is_shared: false }
+  @lock.move_to(draft)
   io.sync_parent(target)
   @own = [contents]
   @saved = now
