@@ -1,10 +1,6 @@
 // Keeps the player's progress in a file, which one game has at a time.
-//
-// The lock is on the file itself, so it holds whatever name a second game gives. A save puts a new
-// file at the name, and `io.save` would leave that unlocked for a moment. So this module takes the
-// steps of a save itself, and locks the new file before it has the name.
 import io
-import system
+import ./draft { Draft }
 import ./file_lock { FileLock }
 import ./progress { Progress }
 
@@ -37,23 +33,6 @@ pub fn open(path: Path) -> (SaveFile, Progress) fails Refusal {
   }
 }
 
-// Returns a new, locked file that's safely on the disk beside `path`, under a hidden name.
-fn write_draft(folder: system.OpenFile, path: Path, contents: [u8]) -> io.File {
-  name = path.name() else fail NotSaved {}
-  :ok(handle) = Disk.draft(folder, name.bytes, :writable, none) else fail NotSaved {}
-  draft = io.File.of(handle, path.display())
-  {
-    draft.lock(0s)
-    draft.add(contents)
-    draft.sync()
-  } catch e {
-    _ = Disk.unlink(draft.handle)  // If this fails too, the next save removes it.
-    fail e
-  }
-
-  draft
-}
-
 // Fails if the file holds anything but this game's own work, since a save would erase that.
 fn SaveFile.read_own(self) -> List<u8> {
   longest = @own.map(contents => contents.size).max() else panic("the file was read at the start")
@@ -76,23 +55,13 @@ fn SaveFile.reclaim(edit self) -> List<u8> {
 fn SaveFile.write(edit self, now: Progress) {
   _ = @reclaim()
   @lock.make_exclusive(@path)
-
-  // A link stays, and the file that it leads to is replaced.
-  target = match Disk.save_target(@path) {
-    :same => copy @path
-    :other(linked) => system.any_path(linked)
-  }
-
-  :ok(folder) = Disk.open_to_change(:path(target)) else fail NotSaved {}
   contents = now.encode().into_bytes()
-  draft = write_draft(folder, target, contents)
+  draft = Draft.write(@path, contents)
 
   // Even a `publish` that fails may have put it there.
   @own.push_unique(contents)
   @saved = none
-  :done = Disk.publish(draft.handle, even_if_canceled: true, stays_open: true) else fail NotSaved {}
-  @lock.move_to(draft)
-  io.sync_parent(target)
+  draft.publish(edit @lock)
   @own = [contents]
   @saved = now
 }
