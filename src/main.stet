@@ -27,13 +27,12 @@ fn main() -> u8 {
   options = cli.read<Options>("warm-at-six") catch e { return cli.report(e) }
   var file: SaveFile? = none, saved = Progress {}
   if options.save is some(name) {
-    var (opened, found) = save_file.open(name.path()) catch refusal {
+    has_starting_night = options.night is not none
+    (opened, found) = save_file.open(name.path(), has_starting_night) catch refusal {
       io.print_error("{name.text()} {refusal.message}")
       return 1
     }
 
-    // A starting night counts as a change, even if it's the one that the game would open on.
-    if options.night is not none { opened.mark_unsaved() }
     file = opened
     saved = found
   }

@@ -39,6 +39,9 @@ pub fn Attempt.is_started(self) -> Bool {
   not @dropped.is_empty() or @plan.any(start => start is not none)
 }
 
+// A time, a drop or a star, or a night other than the first.
+pub fn Progress.has_anything_to_keep(self) -> Bool { self != Progress {} }
+
 pub fn Progress.stars_of(self, number: Number) -> Int { @stars.get(number) else 0 }
 
 // The nights that have stars, a time or a drop.

@@ -1,4 +1,4 @@
-// Keeps the player's progress in a file, which one game has at a time.
+// Keeps the player's progress in a file, and decides when that has to be written or left alone.
 import io
 import ./draft { Draft }
 import ./file_lock { FileLock }
@@ -9,79 +9,92 @@ pub table Refusal | message: Str {
   in_use          | "is in use"
 }
 
-data NotSaved {}
+// A file's bytes, and the progress that they give back.
+data Save { contents: List<u8>, progress: Progress }
 
 pub type SaveFile {
   path: Path,
   lock: FileLock,
-  own: List<List<u8>>,   // what this game last read or saved, and what failed saves may have left
-  saved: Progress?,      // what `own` gives back, or none if a failed save has left that in doubt
-  is_due: Bool = false,  // a save was called for, so an empty file won't do even for a new game
+  last: Save,                        // what this game last read or saved
+  unconfirmed: List<List<u8>> = [],  // what failed saves may have put in the file since then
+  owes_starting_night: Bool,         // a starting night was given, and the file may not have it yet
+  owes_retry: Bool = false,          // a save failed, and the file hasn't been up to date since
 }
 
-pub fn open(path: Path) -> (SaveFile, Progress) fails Refusal {
+// What a look at the file finds.
+type Found =
+  | nothing  // it's missing or empty
+  | last_save
+  | in_doubt        // it's this game's own, but a failed save may or may not have reached the disk
+  | something_else  // this includes a file that can't be read, or that another game has
+
+pub fn open(path: Path, has_starting_night: Bool = false) -> (SaveFile, Progress) fails Refusal {
   {
     lock = FileLock.acquire(path) catch io.Error { reason: :missing | :not_folder, .. } {
       FileLock.unheld()
     }
 
     contents = io.read(path) catch io.Error { reason: :missing | :not_folder, .. } { [] }
-    found = progress.decode(contents) else fail Refusal.not_a_game
-    (SaveFile { path, lock, own: [contents], saved: found }, found)
+    saved = progress.decode(contents) else fail Refusal.not_a_game
+    last = Save { contents, progress: saved }
+    (SaveFile { path, lock, last, owes_starting_night: has_starting_night }, saved)
   } catch io.Error(e) {
     fail if e.reason is :busy { Refusal.in_use } else { Refusal.not_a_game }
   }
 }
 
-// Fails if the file holds anything but this game's own work, since a save would erase that.
-fn SaveFile.read_own(self) -> List<u8> {
-  longest = @own.map(contents => contents.size).max() else panic("the file was read at the start")
-  found = io.read(@path, max_bytes: longest)
-  if not found.is_empty() and not @own.has(found) { fail NotSaved {} }
-  found
+// Looks at the file, and saves if that's needed and erases nothing. Returns whether the file then
+// gives back this progress.
+pub fn SaveFile.keep(edit self, now: Progress) -> Bool {
+  needs_saving = match @lock_and_read() {
+    :nothing => now.has_anything_to_keep() or @owes_starting_night or @owes_retry
+    :last_save => now != @last.progress
+    :in_doubt => true
+    :something_else => return false
+  }
+
+  if needs_saving {
+    @save(now) catch _ {
+      @owes_retry = true
+      return false
+    }
+  }
+
+  @owes_starting_night = false
+  @owes_retry = false
+  true
 }
 
-// Returns what's in the file, or fails unless that's this game's to replace. The name can come to
-// lead to a file that this game hasn't locked, as when its folder turns up or is put back.
-fn SaveFile.reclaim(edit self) -> List<u8> {
-  if @lock.is_on(@path) { return @read_own() }
+// If the name no longer leads to the locked file, the lock moves to the one that's there, unless
+// that holds something else. A missing file is made, so that a second game finds it in use.
+fn SaveFile.lock_and_read(edit self) -> Found {
+  {
+    if @lock.is_on(@path) { return @read() }
 
-  lock = FileLock.acquire(@path)
-  found = @read_own()
-  @lock = lock
-  found
+    lock = FileLock.acquire(@path)
+    found = @read()
+    if found != :something_else { @lock = lock }
+    found
+  } catch io.Error(e) {
+    if e.reason is :missing | :not_folder { :nothing } else { :something_else }
+  }
 }
 
-fn SaveFile.write(edit self, now: Progress) {
-  _ = @reclaim()
+fn SaveFile.read(self) -> Found {
+  // A file that's longer than any of this game's own is something else, so the read fails early.
+  longest = max(@last.contents.size, @unconfirmed.map(contents => contents.size).max() else 0)
+  contents = io.read(@path, max_bytes: longest)
+  if contents.is_empty() { return :nothing }
+  if contents != @last.contents and not @unconfirmed.has(contents) { return :something_else }
+  if @unconfirmed.is_empty() { :last_save } else { :in_doubt }
+}
+
+fn SaveFile.save(edit self, now: Progress) {
   @lock.make_exclusive(@path)
   contents = now.encode().into_bytes()
   draft = Draft.write(@path, contents)
-
-  // Even a `publish` that fails may have put it there.
-  @own.push_unique(contents)
-  @saved = none
+  @unconfirmed.push_unique(contents)
   draft.publish(edit @lock)
-  @own = [contents]
-  @saved = now
-}
-
-fn SaveFile.is_up_to_date(edit self, now: Progress) -> Bool {
-  found = @reclaim() catch io.Error { reason: :missing | :not_folder, .. } { [] }
-  if found.is_empty() { now == Progress {} and not @is_due } else { @saved == now }
-}
-
-// Has the next `keep` fill an empty file, even if nothing has been played.
-pub fn SaveFile.mark_unsaved(edit self) { @is_due = true }
-
-// Saves the progress unless the file has it at this moment. Returns false if that fails.
-pub fn SaveFile.keep(edit self, now: Progress) -> Bool {
-  is_up_to_date = @is_up_to_date(now) catch _ { return false }
-  if not is_up_to_date {
-    @mark_unsaved()
-    @write(now) catch _ { return false }
-  }
-
-  @is_due = false
-  true
+  @unconfirmed = []
+  @last = Save { contents, progress: now }
 }

@@ -13,7 +13,20 @@ test "a game that opened the file just before another saved it still finds it in
   expect first.keep(Progress { night: 3 })
 }
 
-test "a save that failed is due again, even if the change is taken back" {
+test "a starting night fills an empty file once, even if something else was there for a while" {
+  var (file, found) = open("game", has_starting_night: true)
+  if each(false, true) {
+    io.save("game", "flour")
+    expect not file.keep(found)
+    io.remove("game")
+  }
+
+  expect file.keep(found) and io.read("game") == found.encode().bytes
+  io.remove("game")
+  expect file.keep(found) and io.read("game").is_empty()
+}
+
+test "a save to an empty file that failed is tried again, even if the change is taken back" {
   var (file, found) = open("game")
   expect file.keep(found) and io.read("game").is_empty()
 
@@ -27,8 +40,7 @@ test "a save that failed is due again, even if the change is taken back" {
 test "a file that's up to date isn't written again, even for a starting night or after a failure" {
   io.save("game", Progress { night: 2 }.encode())
   stat = io.stat("game")
-  var (file, found) = open("game")
-  file.mark_unsaved()
+  var (file, found) = open("game", has_starting_night: true)
   expect file.keep(found) and io.stat("game") == stat
 
   Fs.free_bytes = 0
