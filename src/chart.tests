@@ -1,9 +1,8 @@
 import random
-import ./commands
 import ./model
 import ./night { Plan }
 import ./puzzles { Puzzle }
-import ./samples { plan_of }
+import ./samples { plan_after, plan_of }
 
 test "a working night" {
   expect draw(Puzzle(2).night, plan_of("4:55 5:10 5:20 5:10 5:25 5:40")).join("\n") == """
@@ -75,17 +74,16 @@ test "at odd minutes, each job is drawn once, at its time, on a row that the kit
   }
 }
 
-// The cells of the heat row, after a line of moves on an empty board.
-fn heats_after(number: puzzles.Number, line: Str) -> Text {
-  night = Puzzle(number).night
-  :moves(moves) = commands.parse(night, line) else panic("the line isn't moves")
-  heat_cells(night, commands.after(night, night.blank_plan(), moves))
-}
-
 fn heat_cells(night: Night, plan: [Minute?]) -> Text {
   lines = draw(night, plan)
   row = lines.first_where(line => line.starts_with("Oven heat")) else panic("there's no heat row")
   row[name_width + 1..row.size - 1]
+}
+
+// The cells of the heat row, after a line of moves on an empty board.
+fn heats_after(number: puzzles.Number, line: Str) -> Text {
+  night = Puzzle(number).night
+  heat_cells(night, plan_after(night, line))
 }
 
 test "two heats are marked where they clash, and each heat is shown before and after" {

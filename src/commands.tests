@@ -1,31 +1,26 @@
-import ./samples { at, plan_of }
+import ./samples { at, plan_after, plan_of }
 
 fn two_orders() -> Night { Night([:muffins, :scones], at("4:30"), bowls: 1, shelves: 1) }
 
-fn played(line: Str) -> Plan {
-  night = two_orders()
-  :moves(moves) = parse(night, line) else panic("the line has no moves")
-  after(night, night.blank_plan(), moves)
-}
-
 fn refusal(line: Str) -> Text {
-  _ = played(line) catch e { return e.reason }
+  _ = plan_after(two_orders(), line) catch e { return e.reason }
   panic("the line was accepted")
 }
 
 test "jobs are placed, moved and cleared" {
-  expect played("a2 5:07") == plan_of("- 5:07 - - - -")
-  expect played("  A1 500, B3 5.40 ") == plan_of("5:00 - - - - 5:40")
-  expect played("A1 5:00 A1 +7 A1 -2") == plan_of("5:05 - - - - -")
-  expect after(two_orders(), played("A 5:00 B 5:00"), [Move { jobs: [1, 3], change: :clear }])
-    == plan_of("5:00 - 5:25 - 5:15 5:30")
+  expect plan_after(two_orders(), "a2 5:07") == plan_of("- 5:07 - - - -")
+  expect plan_after(two_orders(), "  A1 500, B3 5.40 ") == plan_of("5:00 - - - - 5:40")
+  expect plan_after(two_orders(), "A1 5:00 A1 +7 A1 -2") == plan_of("5:05 - - - - -")
+  expect after(two_orders(), plan_after(two_orders(), "A 5:00 B 5:00"), [
+    Move { jobs: [1, 3], change: :clear },
+  ]) == plan_of("5:00 - 5:25 - 5:15 5:30")
   expect parse(two_orders(), "clear a2 b")
     == :moves([Move { jobs: [1], change: :clear }, Move { jobs: [3, 4, 5], change: :clear }])
 }
 
 test "an order is placed with its shortest waits, and moves as one" {
-  expect played("B 5:00") == plan_of("- - - 5:00 5:15 5:30")
-  expect played("B1 5:00 B3 5:40 B -10") == plan_of("- - - 4:50 - 5:30")
+  expect plan_after(two_orders(), "B 5:00") == plan_of("- - - 5:00 5:15 5:30")
+  expect plan_after(two_orders(), "B1 5:00 B3 5:40 B -10") == plan_of("- - - 4:50 - 5:30")
 }
 
 test "words" {

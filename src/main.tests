@@ -4,7 +4,7 @@ import server/scenarios {
   CommandResult, HostProcess, becomes_true, check_concurrent, main_host, read_file, run_command,
   start_command, write_file,
 }
-import ./samples { saved_game }
+import ./samples { overwrite, saved_game }
 
 fn with_game(scene: fn()) { scenarios.run(main, autostart: false, scene) }
 
@@ -254,15 +254,6 @@ test "a game that couldn't save doesn't erase what another has saved since" with
   })
 }
 
-// Writes in place, as cp does, so that it's still the same file.
-fn overwrite(path: Path, contents: Str) {
-  on_disk(() => {
-    file = io.open_to_write(path)
-    file.resize(0)
-    file.add(contents)
-  })
-}
-
 fn contents_of(name: Str) -> Text { read_file(name) else panic("the file is missing") }
 
 fn warns(game: HostProcess, line: Str) -> Bool { say(game, line).ends_with("\n\nNot saved.\n\n") }
@@ -272,7 +263,7 @@ test "a backup or text that's copied over the file isn't overwritten" with scena
     _ = played("--save backup", "A 5:10")
     copied = each(contents_of("backup"), "flour\n")
     game = start_game("--save bakery 2")
-    overwrite("bakery", copied)
+    on_disk(() => overwrite("bakery", copied))
     expect warns(game, "A1 5:00")
     quit(game)
     expect read_file("bakery") == copied
@@ -287,7 +278,12 @@ test "a file that's deleted or emptied is saved again by any line" with scenario
     if not is_won_earlier { _ = say(game, "A 5:10") }
     shown = say(game, "show") + say(game, "nights")
 
-    if each(true, false) { on_disk(() => io.remove("bakery")) } else { overwrite("bakery", "") }
+    if each(true, false) {
+      on_disk(() => io.remove("bakery"))
+    } else {
+      on_disk(() => overwrite("bakery", ""))
+    }
+
     expect not warns(game, each("nights", "hint", "nonsense"))
     kill(game)
     expect played("--save bakery", "nights") == shown and shown.contains("  ***\n")
@@ -301,7 +297,12 @@ test "while the file holds something else, every reply warns, and saving resumes
     game = start_game("--save bakery")
     _ = say(game, "A 5:10")
     put = each(contents_of("other"), "flour", contents_of("bakery").replace("310", "311"))
-    if each(true, false) { on_disk(() => io.save("bakery", put)) } else { overwrite("bakery", put) }
+    if each(true, false) {
+      on_disk(() => io.save("bakery", put))
+    } else {
+      on_disk(() => overwrite("bakery", put))
+    }
+
     expect warns(game, "show") and warns(game, "A1 +1") and warns(game, "nonsense")
     expect read_file("bakery") == put
 
@@ -318,7 +319,12 @@ test "a file that's copied away and back is still this game's" with scenarios {
     game = start_game("--save bakery")
     _ = say(game, "A 5:10")
     own = contents_of("bakery")
-    if each(true, false) { on_disk(() => io.save("bakery", own)) } else { overwrite("bakery", own) }
+    if each(true, false) {
+      on_disk(() => io.save("bakery", own))
+    } else {
+      on_disk(() => overwrite("bakery", own))
+    }
+
     expect not warns(game, each("next", "show"))
     expect_refused("bakery", "is in use")
     expect not warns(game, "night 2")

@@ -1,9 +1,4 @@
-import ./samples { at, plan_of }
-
-// Scones are: mix 10, rest 5 to 15, cut 15, stand 0 to 10, bake 15 at 220, cool 5 to 25.
-fn scones(batches: Size, bowls: Size = 3, shelves: Size = 3) -> Night {
-  Night(List.filled(batches, :scones), at("4:30"), bowls, shelves)
-}
+import ./samples { at, plan_of, scones }
 
 fn span(from: Str, until: Str) -> Span { Span { from: at(from), until: at(until) } }
 

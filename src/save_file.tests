@@ -1,5 +1,6 @@
 import file_details
 import system { FakeDisk }
+import ./samples { overwrite }
 
 with Fs, Disk, FileInfo, FileControl = FakeDisk.new()
 
@@ -116,11 +117,7 @@ test "whatever is done to the file, the game saves or warns, and overwrites only
       :answer(night) => check_answer(edit file, Progress { night }, edit own)
       :remove => io.remove("game")
       :move_over(contents) => io.save("game", contents.bytes(own))
-      :copy_over(contents) => {
-        in_place = io.open_to_write("game")
-        in_place.resize(0)
-        in_place.add(contents.bytes(own))
-      }
+      :copy_over(contents) => overwrite("game", contents.bytes(own))
     }
   }
 }

@@ -3,29 +3,32 @@ import ./chains
 import ./model
 import ./night { Job, Plan }
 import ./recipes { Dish, Pause, Step, Wait }
-import ./samples { at, plan_of }
+import ./samples { at, plan_of, scones }
 
 fn chain_text(night: Night, plan: [Minute?]) -> Text {
   chain_lines(night, hints.hint(night, plan) else panic("there's no hint")).join("\n")
 }
 
-fn scones(batches: Size, bowls: Size, shelves: Size) -> Night {
-  Night(List.filled(batches, :scones), at("4:00"), bowls, shelves)
+fn job_labeled(night: Night, label: Str) -> Size {
+  night.jobs.find_where(job => job.label == label) else panic("no job has that label")
 }
 
 test "a chain names the bowl, the baker or the shelf that's handed over" {
-  expect chain_text(scones(2, bowls: 1, shelves: 2), plan_of("4:50 - 5:30 5:07 5:22 5:40")) == """
+  one_bowl = scones(2, bowls: 1, shelves: 2, arrival: "4:00")
+  expect chain_text(one_bowl, plan_of("4:50 - 5:30 5:07 5:22 5:40")) == """
       5:07  A2 (cut the scones)
        |      empties its bowl just in time for
       5:07  B1 (mix the scones), where you put it
     """
   crowded = plan_of("- 5:20 5:40 4:53 5:08 5:30 4:43 5:03 5:25")
-  expect chain_text(scones(3, bowls: 3, shelves: 3), crowded) == """
+  roomy = scones(3, bowls: 3, shelves: 3, arrival: "4:00")
+  expect chain_text(roomy, crowded) == """
       4:58  A1 (mix the scones)
        |      takes 10 min, and frees a baker just in time for
       5:08  B2 (cut the scones), where you put it
     """
-  expect chain_text(scones(2, bowls: 2, shelves: 1), plan_of("4:45 5:00 - 5:05 5:20 5:38")) == """
+  one_shelf = scones(2, bowls: 2, shelves: 1, arrival: "4:00")
+  expect chain_text(one_shelf, plan_of("4:45 5:00 - 5:05 5:20 5:38")) == """
       5:23  A3 (bake the scones)
        |      takes 15 min, and frees a shelf just in time for
       5:38  B3 (bake the scones), where you put it
@@ -33,7 +36,8 @@ test "a chain names the bowl, the baker or the shelf that's handed over" {
 }
 
 test "a chain runs back to a dough that can't wait" {
-  expect chain_text(scones(1, bowls: 1, shelves: 1), plan_of("4:41 - 5:31")) == """
+  night = scones(1, bowls: 1, shelves: 1, arrival: "4:00")
+  expect chain_text(night, plan_of("4:41 - 5:31")) == """
       5:06  A2 (cut the scones)
        |      can't wait, having had its full 15 min to rest since
       4:41  A1 (mix the scones), where you put it
@@ -141,10 +145,6 @@ test "a hint about a job offers a working schedule's own time, and none that's a
       expect model.works(night, finished)
     }
   }
-}
-
-fn job_labeled(night: Night, label: Str) -> Size {
-  night.jobs.find_where(job => job.label == label) else panic("no job has that label")
 }
 
 test "parts are stacked with one blank line between them, and empty ones are left out" {
