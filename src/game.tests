@@ -4,6 +4,8 @@ import ./model
 
 pub const victory = "Six o'clock, and everything is warm!"
 
+pub fn puzzle_of(game: Game) -> Frozen<Puzzle> { game.board.puzzle }
+
 // Types a line, and returns its reply.
 pub fn say(edit game: Game, line: Str) -> Text {
   (game.reply(line) else panic("the game ended")).join("\n")
@@ -80,13 +82,6 @@ test "the news of a win follows the board, through undo and a change of night" {
     and not say(edit game, "chart").contains(victory)
   expect say(edit game, "undo").contains(victory)
   expect not say(edit game, "clear A2").contains(victory)
-}
-
-test "three jobs at six are short of a baker, though that's off the chart" {
-  var game = Game(3)
-  reply = say(edit game, "A1 6:00 B1 6:00 C1 6:00")
-  expect reply.contains("! No baker: from 6:00 to 6:10, A1, B1 and C1 each need one")
-  expect not reply.contains("No clashes")
 }
 
 test "typing in the answer wins" {
@@ -176,384 +171,6 @@ test "whatever is played, the reply fits in 80 columns" (lines: [Line; 8]) {
 
     expect reply.all(row => row.char_count() <= 80)
   }
-}
-
-test "a hint shows a chain with no slack" {
-  var game = Game(2)
-  expect say(edit game, "hint") == """
-    Nothing's placed yet. One way to finish has this chain, with no slack left:
-
-      4:55  A1 (mix the muffins)
-       |      takes 15 min, and ends just in time for
-      5:10  A2 (spoon the muffins)
-       |      takes 10 min, and ends just in time for
-      5:20  A3 (bake the muffins)
-       |      takes 20 min, and comes out just in time to change the heat for
-      5:40  B3 (bake the scones)
-       |      takes 15 min, then needs 5 min to cool
-      6:00  opening time
-
-    Try A1 4:55
-    """
-  _ = say(edit game, "A3 5:20 B 5:10")
-  expect say(edit game, "hint") == """
-    All your times can stay. One way to finish has this chain, with no slack left:
-
-      4:55  A1 (mix the muffins)
-       |      takes 15 min, and ends just in time for
-      5:10  A2 (spoon the muffins)
-       |      takes 10 min, and ends just in time for
-      5:20  A3 (bake the muffins), where you put it
-
-    Try A1 4:55
-    """
-  _ = say(edit game, "B3 5:25")
-  expect say(edit game, "hint").starts_with("Dead end: no working schedule has B3 at 5:25. One way")
-}
-
-test "a dead end's hint names the times that can't go together" {
-  var game = Game(5)
-  expect judge(edit game, "C2 4:30 B2 4:30")
-    == "No clashes so far. Still to place: A1 A2 A3 B1 B3 B4 C1 C3 C4 D1 D2 D3"
-  expect say(edit game, "hint") == """
-    Dead end: no working schedule has C2 at 4:30 along with B2 at 4:30. One way to
-    finish has this chain, with no slack left:
-
-      4:15  C1 (line the custard tarts)
-       |      takes 20 min, then needs 10 min to chill
-      4:45  C2 (bake the custard tarts)
-       |      takes 10 min, and comes out just in time to change the heat for
-      4:55  A3 (bake the focaccia)
-       |      takes 20 min, and comes out just in time to change the heat for
-      5:15  D3 (bake the apple turnovers)
-       |      takes 20 min, and comes out just in time to change the heat for
-      5:35  C4 (bake the custard tarts)
-       |      takes 15 min, then needs 10 min to cool
-      6:00  opening time
-
-    Try C2 4:45
-    """
-}
-
-test "a dead end's chain can run back to a dough that can't wait, and on through its bowl" {
-  var game = Game(4)
-  expect judge(edit game, "B3 5:15")
-    == "No clashes so far. Still to place: A1 A2 A3 B1 B2 B4 C1 C2 C3 D1 D2 D3"
-  expect say(edit game, "hint") == """
-    Dead end: no working schedule has B3 at 5:15. One way to finish has this chain,
-    with no slack left:
-
-      5:10  B3 (bake the cinnamon buns)
-       |      can't wait, having had its full 20 min to prove since
-      4:35  B2 (roll the cinnamon buns)
-       |      empties its bowl just in time for
-      4:35  C1 (mix the focaccia)
-       |      takes 10 min, then needs 30 min to rise
-      5:15  C2 (dimple the focaccia)
-       |      takes 10 min, then needs 10 min to prove
-      5:35  C3 (bake the focaccia)
-       |      takes 20 min, then needs 5 min to cool
-      6:00  opening time
-
-    Try B3 5:10
-    """
-}
-
-test "typing what each hint says to try wins" {
-  var game = Game(each(1..9))
-  for _ in game.board.puzzle.answer {
-    advice = say(edit game, "hint").lines().last() else panic("the hint is empty")
-    _ = say(edit game, advice.trim_prefix("Try "))
-  }
-
-  expect say(edit game, "chart").contains(victory)
-  expect say(edit game, "hint") == "Your schedule works. Type next for another night."
-}
-
-test "a hint about a job gives its earliest and latest start, going by all the orders" {
-  var game = Game(7)
-  expect say(edit game, "hint A1") == "Try A1 from 3:25 to 3:40"
-  expect say(edit game, "hint A2") == "Try A2 4:25"
-  expect say(edit game, "hint f1") == "Try F1 from 3:35 to 3:55"
-  expect game == Game(7)
-}
-
-test "a hint about a job keeps the other times, to the minute" {
-  var game = Game(4)
-  expect say(edit game, "hint B4") == "Try B4 from 5:25 to 5:50"
-  expect say(edit game, "hint B3") == "Try B3 from 5:00 to 5:10"
-  _ = say(edit game, "B3 5:07")
-  expect say(edit game, "hint B4") == "Try B4 from 5:32 to 5:47"
-  _ = say(edit game, "B4 5:33")
-  expect say(edit game, "hint B3") == "Try B3 from 5:00 to 5:08"
-
-  _ = say(edit game, "night 6")
-  expect say(edit game, "hint E1") == "Try E1 from 3:55 to 4:05"
-  _ = say(edit game, "C1 3:50")
-  expect say(edit game, "hint E1") == "Try E1 from 3:55 to 4:05"
-  _ = say(edit game, "E2 4:40")
-  expect say(edit game, "hint E1") == "Try E1 from 4:00 to 4:05"
-}
-
-test "a hint about a job leaves out the dead ends between its earliest and latest start" {
-  var game = Game(5)
-  expect say(edit game, "hint D3") == "Try D3 5:15 or 5:30"
-  expect say(edit game, "hint C3") == "Try C3 4:55-5:00 or 5:15-5:20"
-  _ = say(edit game, "D3 5:20")
-  expect say(edit game, "hint").starts_with("Dead end: no working schedule has D3 at 5:20.")
-
-  _ = say(edit game, "night 622")
-  expect say(edit game, "hint E1") == "Try E1 3:35, 3:50, 4:00, 4:15 or 4:25-4:35"
-}
-
-test "four stretches of time fit on a line" {
-  var game = Game(70)
-  _ = say(edit game, "drop C")
-  expect say(edit game, "hint D2") == "Try D2 4:40-4:50, 4:55-5:00, 5:05-5:10 or 5:15-5:20"
-}
-
-test "if the other times are a dead end, a hint about a job is the plain hint" {
-  var game = Game(2)
-  _ = say(edit game, "A1 5:00")
-  expect say(edit game, "hint A1") == "Try A1 4:55"
-  expect say(edit game, "hint B2")
-    .starts_with("Dead end: no working schedule has A1 at 5:00. One way")
-  expect say(edit game, "hint B2") == say(edit game, "hint")
-  expect say(edit game, "undo").ends_with("Still to place: A1 A2 A3 B1 B2 B3")
-  expect say(edit game, "hint B2") == "Try B2 5:25"
-  expect say(edit game, "undo") == "There's nothing to undo."
-
-  _ = say(edit game, "A1 5:00 B2 4:00")
-  expect say(edit game, "hint B2").contains("What follows also moves B2.")
-  expect say(edit game, "hint B2") == say(edit game, "hint")
-}
-
-test "after a win, a hint says how far a job can move, and changes nothing" {
-  var game = Game(3)
-  _ = say(edit game, "A1 3:45 A2 4:30 A3 5:10 B1 4:30 B2 5:10 B3 5:35 C1 5:10 C2 5:25 C3 5:40")
-  won = copy game
-  expect say(edit game, "hint A3") == "Try A3 from 5:00 to 5:10"
-  expect say(edit game, "hint C1") == "Try C1 5:10"
-  expect game == won and listed_night(edit game, 3).ends_with("  ***")
-  expect say(edit game, "undo").ends_with("Still to place: A1 A2 A3 B1 B2 B3 C1 C2 C3")
-}
-
-test "dropped orders play no part in a hint about a job" {
-  var game = Game(3)
-  expect say(edit game, "hint B1") == "Try B1 4:30"
-  _ = say(edit game, "drop A C")
-  expect say(edit game, "hint B1") == "Try B1 from 3:45 to 4:35"
-  expect say(edit game, "hint A2") == "A is dropped. Type restore A first."
-  expect say(edit game, "hint A") == "Give one job, as in hint A1."
-  _ = say(edit game, "B2 5:03")
-  expect say(edit game, "hint B1") == "Try B1 from 4:03 to 4:23"
-  expect say(edit game, "hint B3") == "Try B3 from 5:23 to 5:33"
-}
-
-test "a hint needs just one of tonight's jobs" {
-  var game = Game(2)
-  rest = each("A", "A1 B1", "C1", "A4", "A1 4:55", "please")
-  expect say(edit game, "hint {rest}") == "Give one job, as in hint A1."
-}
-
-test "a tray with no shelf gets a row of its own, and one that can't cool by six is marked there" {
-  var game = Game(6)
-  expect say(edit game, "A3 5:30 B3 5:15 D3 5:41").ends_with("""
-                    3:45  4:00  4:15  4:30  4:45  5:00  5:15  5:30  5:45  6:00
-    A Baguettes|    .     .     .     .     .     .     .     A3######~~~~|
-    B Cottage  |    .     .     .     .     .     .     B3##########~~~~~~|
-    C Pretzels |    .     .     .     .     .     .     .     .     .     |
-    D Scones   |    .     .     .     .     .     .     .     .   D3####~~|
-    E Turnovers|    .     .     .     .     .     .     .     .     .     |
-               |----------------------------------------------------------|
-    Ana        |    .     .     .     .     .     .     .     .     .     |
-    Ben        |    .     .     .     .     .     .     .     .     .     |
-    Bowl 1     |    .     .     .     .     .     .     .     .     .     |
-    Bowl 2     |    .     .     .     .     .     .     .     .     .     |
-    Shelf 1    |    .     .     .     .     .     .     B3##########.     |
-    Shelf 2    |    .     .     .     .     .     .     .     A3######    |
-    No shelf!  |    .     .     .     .     .     .     .     .   D3####  |
-    Oven heat  |    .     .     .     .     .     .     220-------------  |
-    Clashes    |    .     .     .     .     .     .     .     .   !!.    !|
-    = hands   # oven   ~ waiting   ! clash   (two columns are five minutes)
-
-    ! Not ready: D3 (bake the scones) ends at 5:56, then needs 5 min to cool. The
-      shop opens at 6:00.
-    ! No shelf: from 5:41 to 5:45, A3, B3 and D3 each need one, and the kitchen has
-      2.
-    Still to place: A1 A2 B1 B2 C1 C2 C3 C4 D1 D2 E1 E2 E3
-    """)
-}
-
-test "a dough that waits a minute too long is marked where it spoils" {
-  var game = Game(6)
-  for line in ["A3 5:30 B3 5:15 D3 5:41", "clear"] { _ = say(edit game, line) }
-  expect say(edit game, "D1 4:40 D2 5:06") == """
-    D Scones
-      D1 mix    10 min  hands, bowl  then rest 5-15 min    at 4:40
-      D2 cut    15 min  hands        then stand 0-10 min   at 5:06
-      D3 bake   15 min  oven 220     then cool 5-25 min    (no time fits)
-
-                    3:45  4:00  4:15  4:30  4:45  5:00  5:15  5:30  5:45  6:00
-    A Baguettes|    .     .     .     .     .     .     .     .     .     |
-    B Cottage  |    .     .     .     .     .     .     .     .     .     |
-    C Pretzels |    .     .     .     .     .     .     .     .     .     |
-    D Scones   |    .     .     .     .   D1==~~~~~~D2====    .     .     |
-    E Turnovers|    .     .     .     .     .     .     .     .     .     |
-               |----------------------------------------------------------|
-    Ana        |    .     .     .     .   D1==    . D2====    .     .     |
-    Ben        |    .     .     .     .     .     .     .     .     .     |
-    Bowl 1     |    .     .     .     .   D1==~~~~~~    .     .     .     |
-    Bowl 2     |    .     .     .     .     .     .     .     .     .     |
-    Shelf 1    |    .     .     .     .     .     .     .     .     .     |
-    Shelf 2    |    .     .     .     .     .     .     .     .     .     |
-    Oven heat  |    .     .     .     .     .     .     .     .     .     |
-    Clashes    |    .     .     .     .     .     . !   .     .     .     |
-    = hands   # oven   ~ waiting   ! clash   (two columns are five minutes)
-
-    ! Spoiled: after D1 (mix the scones), the limit is 15 min to rest, but D2 leaves
-      it for 16 min, until 5:06.
-    Still to place: A1 A2 A3 B1 B2 B3 C1 C2 C3 C4 D3 E1 E2 E3
-    """
-}
-
-test "baking before mixing clashes, though the job between has no time" {
-  var game = Game(1)
-  expect judge(edit game, "A1 5:40 A3 5:20") == """
-    Clashes    |  . !   .     .     |
-    ! Too soon: A1 (mix the scones) starts at 5:40. With the steps between, A3 can't
-      start before 6:10.
-    Still to place: A2
-    """
-  expect say(edit game, "hint")
-    .starts_with("Dead end: no working schedule has A1 at 5:40. What follows also moves A3.")
-}
-
-test "two placed jobs are judged across the steps between, to the minute" {
-  var game = Game(3)
-  expect judge(edit game, "B3 5:35") == "No clashes so far. Still to place: A1 A2 A3 B1 B2 C1 C2 C3"
-  expect judge(edit game, "B1 3:45") == """
-    Clashes    |.     .     .     .     .     .     .     . !   .     |
-    ! Spoiled: B1 (mix the focaccia) starts at 3:45. With the steps between, B3
-      can't start after 5:15.
-    Still to place: A1 A2 A3 B2 C1 C2 C3
-    """
-  expect judge(edit game, "B3 5:15") == "No clashes so far. Still to place: A1 A2 A3 B2 C1 C2 C3"
-  expect judge(edit game, "B3 +1") == """
-    Clashes    |.     .     .     .     .     .     !     .     .     |
-    ! Spoiled: B1 (mix the focaccia) starts at 3:45. With the steps between, B3
-      can't start after 5:15.
-    Still to place: A1 A2 A3 B2 C1 C2 C3
-    """
-  expect judge(edit game, "B1 3:55 B3 4:55")
-    == "No clashes so far. Still to place: A1 A2 A3 B2 C1 C2 C3"
-  expect judge(edit game, "B1 +1") == """
-    Clashes    |.     .     .     .     .   ! .     .     .     .     |
-    ! Too soon: B1 (mix the focaccia) starts at 3:56. With the steps between, B3
-      can't start before 4:56.
-    Still to place: A1 A2 A3 B2 C1 C2 C3
-    """
-}
-
-test "a job has to leave time for the steps that follow" {
-  var game = Game(1)
-  expect judge(edit game, "A1 6:00") == """
-    Clashes    |  .     .     .    !|
-    ! Not ready: A1 (mix the scones) starts at 6:00. With the steps that follow, it
-      can't start after 5:10.
-    Still to place: A2 A3
-    """
-  expect judge(edit game, "A1 5:11") == """
-    Clashes    |! .     .     .     |
-    ! Not ready: A1 (mix the scones) starts at 5:11. With the steps that follow, it
-      can't start after 5:10.
-    Still to place: A2 A3
-    """
-  expect judge(edit game, "A1 5:10") == "No clashes so far. Still to place: A2 A3"
-}
-
-test "a job can't be so early that the steps that follow end too long before six" {
-  var game = Game(3)
-  expect judge(edit game, "C1 4:29") == """
-    Clashes    |.     .     .    !.     .     .     .     .     .     |
-    ! Cold by six: C1 (mix the scones) starts at 4:29. With the steps that follow,
-      it can't start before 4:30.
-    Still to place: A1 A2 A3 B1 B2 B3 C2 C3
-    """
-  expect judge(edit game, "C1 4:30") == "No clashes so far. Still to place: A1 A2 A3 B1 B2 B3 C2 C3"
-  expect judge(edit game, "C1 3:40") == """
-    Clashes    |!     .     .     .     .     .     .     .     .     |
-    ! Nobody's in: C1 (mix the scones) starts at 3:40, and the bakers come at 3:45.
-    ! Cold by six: C1 (mix the scones) starts at 3:40. With the steps that follow,
-      it can't start before 4:30.
-    Still to place: A1 A2 A3 B1 B2 B3 C2 C3
-    """
-}
-
-test "a job has to leave time for the steps before it, once the bakers are in" {
-  var game = Game(1)
-  expect judge(edit game, "A3 5:39") == """
-    Clashes    |  .     .  !  .     |
-    ! Too soon: the bakers come at 5:10. With the steps before it, A3 can't start
-      before 5:40.
-    Still to place: A1 A2
-    """
-  expect judge(edit game, "A3 5:05") == """
-    Clashes    |! .     .     !!!!!!|
-    ! Nobody's in: A3 (bake the scones) starts at 5:05, and the bakers come at 5:10.
-    ! Cold by six: after A3 (bake the scones), the limit is 25 min to cool, but it's
-      40 min until opening.
-    Still to place: A1 A2
-    """
-  expect judge(edit game, "A3 5:40") == "No clashes so far. Still to place: A1 A2"
-  expect judge(edit game, "A1 5:10") == "No clashes so far. Still to place: A2"
-  won = say(edit game, "A2 5:25")
-  expect won.contains(victory) and won.ends_with("Type next for another night.\nStars: 3 of 3.")
-}
-
-test "clashes across jobs with no time are listed by job, before the overlaps" {
-  var game = Game(91)
-  expect judge(edit game, "A2 3:50 C1 4:10 C4 5:05 E2 5:10 B3 5:10") == """
-    Clashes    |  .     . !   .     .     .     .     . ! !!!!    .     .     |
-    ! Too soon: the bakers come at 3:25. With the steps before it, A2 can't start
-      before 4:10.
-    ! Cold by six: A2 (shape the cottage loaf) starts at 3:50. With the steps that
-      follow, it can't start before 3:55.
-    ! Too soon: C1 (line the custard tarts) starts at 4:10. With the steps between,
-      C4 can't start before 5:10.
-    ! Not ready: E2 (twist the pretzels) starts at 5:10. With the steps that follow,
-      it can't start after 5:00.
-    ! Two heats: from 5:10 to 5:20, B3 needs 200 and C4 needs 180.
-    Still to place: A1 A3 B1 B2 C2 C3 D1 D2 D3 E1 E3 E4
-    """
-}
-
-test "a dough keeps its bowl until its mixing ends, though its next job is put sooner" {
-  var game = Game(2)
-  expect judge(edit game, "A1 5:10 A2 5:00 B1 5:10") == """
-    Clashes    |  !!!!!!!!!!  .     .     |
-    ! Too soon: A1 (mix the muffins) ends at 5:25. A2 can't start before 5:25.
-    ! No bowl: from 5:10 to 5:25, A1 and B1 each need one, and the kitchen has 1.
-    Still to place: A3 B2 B3
-    """
-  expect say(edit game, "chart").contains("""
-    Bowl 1     |  .   A1====  .     .     |
-    No bowl!   |  .   B1==~~  .     .     |
-    """)
-  expect judge(edit game, "A2 5:15 B1 5:20") == """
-    Clashes    |  .     !!!!  .     .     |
-    ! Too soon: A1 (mix the muffins) ends at 5:25. A2 can't start before 5:25.
-    ! Not ready: B1 (mix the scones) starts at 5:20. With the steps that follow, it
-      can't start after 5:10.
-    ! No baker: from 5:20 to 5:25, A1, A2 and B1 each need one, and the kitchen has
-      2.
-    ! No bowl: from 5:20 to 5:25, A1 and B1 each need one, and the kitchen has 1.
-    Still to place: A3 B2 B3
-    """
-  expect say(edit game, "chart").contains("""
-    Bowl 1     |  .   A1====  .     .     |
-    No bowl!   |  .     . B1==~~    .     |
-    """)
 }
 
 test "a drop can win, and undo brings the order back with its times" {
