@@ -1,3 +1,4 @@
+// The tests of clashes, drops, hints and progress are in game_*.tests, and share these helpers.
 import random
 import ./chart
 import ./model
@@ -5,6 +6,8 @@ import ./model
 pub const victory = "Six o'clock, and everything is warm!"
 
 pub fn puzzle_of(game: Game) -> Frozen<Puzzle> { game.board.puzzle }
+
+pub fn times_of(game: Game) -> Plan { game.board.plan }
 
 // Types a line, and returns its reply.
 pub fn say(edit game: Game, line: Str) -> Text {
@@ -32,6 +35,8 @@ pub fn type_in(edit game: Game, schedule: Plan) -> Text {
 
   say(edit game, line)
 }
+
+// Winning
 
 test "a night is won only when every job has a time and nothing clashes" {
   var game = Game(2)
@@ -91,6 +96,8 @@ test "typing in the answer wins" {
   expect say(edit game, moves.join(" ")).contains(victory)
 }
 
+// Commands, mistakes and undo
+
 test "? is help, a time can be typed in several ways, and an empty line draws the chart" {
   var game = Game(1)
   expect say(edit game, "?") == screens.help
@@ -143,6 +150,8 @@ test "nothing follows the last night" {
   expect say(edit game, "next") == "That was the last night."
 }
 
+// Random play
+
 type Target = a | a1 | a2 | a3 | b | b1 | b2 | b3 | c3 | z
 
 type Line =
@@ -170,191 +179,6 @@ test "whatever is played, the reply fits in 80 columns" (lines: [Line; 8]) {
     }) else return
 
     expect reply.all(row => row.char_count() <= 80)
-  }
-}
-
-test "a drop can win, and undo brings the order back with its times" {
-  var game = Game(2)
-  clashing = say(edit game, "A 5:00 B 5:00")
-  expect say(edit game, "drop A").starts_with("""
-    A Muffins (dropped)
-
-                  5:00  5:15  5:30  5:45  6:00
-    B Scones   |  B1==~~B2====B3####~~~~~~|
-               |--------------------------|
-    Ana        |  B1==  B2====.     .     |
-    Ben        |  .     .     .     .     |
-    Bowl 1     |  B1==~~.     .     .     |
-    Shelf 1    |  .     .     B3####.     |
-    Shelf 2    |  .     .     .     .     |
-    Oven heat  |  .     .     220---.     |
-    {chart.legend}
-
-         (   )   (   )
-          )  (    )  (        {victory}
-        (_/_/_/_/_/_/_/_)
-
-    Ben puts out the scones, and Ana opens the door. Type next for another night.
-    Stars: 2 of 3.
-    """)
-  expect say(edit game, "hint") == "Your schedule works. Type next for another night."
-  expect say(edit game, "drop B") == "You can drop two orders at most, and must keep one."
-
-  rows = clashing.lines()
-  expect say(edit game, "undo").lines() == rows[..4] + rows[8..]  // B's card hasn't changed.
-}
-
-test "a restored order is unplaced, and a drop or a restore that changes nothing isn't undone" {
-  var game = Game(2)
-  _ = say(edit game, "A 5:00 B 5:00")
-  expect say(edit game, "drop b b").starts_with("B Scones (dropped)\n\n")
-  expect say(edit game, each("restore A", "drop B")) == say(edit game, "chart")
-
-  restored = say(edit game, "restore B")
-  expect restored.starts_with("B Scones\n  B1 mix") and restored.contains("(4:55 to 5:10)")
-  expect restored.ends_with("No clashes so far. Still to place: B1 B2 B3")
-  expect say(edit game, "undo").starts_with("B Scones (dropped)\n\n")
-  expect say(edit game, "undo").contains("! Two heats")
-}
-
-test "clear alone leaves drops" {
-  var game = Game(3)
-  expect say(edit game, "drop C A").starts_with("A Brioche (dropped)\nC Scones (dropped)\n\n")
-  expect say(edit game, "B 4:00 C1 5:10") == "C is dropped. Type restore C first."
-  expect say(edit game, "clear a") == "A is dropped. Type restore A first."
-  expect say(edit game, "B 4:00").contains("Ben puts out the focaccia, and Ana")
-  expect say(edit game, "restore C").ends_with("No clashes so far. Still to place: C1 C2 C3")
-  expect say(edit game, "C 5:00").contains("Ben puts out the focaccia and scones, and Ana")
-  expect say(edit game, "clear").ends_with("No clashes so far. Still to place: B1 B2 B3 C1 C2 C3")
-}
-
-test "a drop ends the clashes that its order was in" {
-  var game = Game(4)
-  expect say(edit game, "B1 4:00 C1 4:00 D1 4:15")
-    .contains("! No bowl: from 4:15 to 4:30, B1, C1 and D1")
-  expect judge(edit game, "drop B") == "No clashes so far. Still to place: A1 A2 A3 C2 C3 D2 D3"
-  expect say(edit game, "drop A D") == "You can drop two orders at most, and must keep one."
-  expect say(edit game, "undo").contains("! No bowl: from 4:15 to 4:30, B1, C1 and D1")
-}
-
-test "with orders dropped, hints lead from bad times to a win, and name no dropped job" {
-  var game = Game(each(3..9))
-  dropped = each("A", "B", "A C", "B C")
-  _ = say(edit game, "A 4:30 B 4:30 C 4:30")
-  _ = say(edit game, "drop {dropped}")
-  for _ in 0..=game.board.plan.size {
-    hint = say(edit game, "hint")
-    expect not dropped.words()
-      .any(letter => ["1", "2", "3", "4"].any(step => hint.contains(letter + step)))
-    (_, some(advice)) = hint.cut_text("\nTry ") else break
-    _ = say(edit game, advice)
-  }
-
-  expect say(edit game, "chart").contains(victory)
-  expect model.works(game.board.puzzle.night, game.board.plan)
-}
-
-test "each night keeps its times and drops, and opens as show prints it" {
-  var game = Game(1)
-  _ = say(edit game, "A1 5:10")
-  first = say(edit game, "show")
-  expect say(edit game, "night 12").ends_with("Type a job and its start time, as in A1 4:10.")
-  _ = say(edit game, "drop A")
-  twelfth = say(edit game, "show")
-  expect twelfth.contains("A Apple turnovers (dropped)\nB Custard tarts\n")
-
-  expect say(edit game, "night 1") == first
-  _ = say(edit game, "night 11")
-  expect say(edit game, "next") == twelfth
-  expect say(edit game, "night 12") == twelfth
-  expect say(edit game, "undo").starts_with("Night 11")
-  expect say(edit game, "undo") == first
-}
-
-test "a night whose times and drops are all taken back opens as a new one" {
-  var game = Game(2)
-  fresh = game.introduction().join("\n")
-  for line in each("A1 5:00; clear", "A1 5:00; undo", "drop A; restore A").split(';') {
-    _ = say(edit game, line)
-  }
-
-  _ = say(edit game, "night 3")
-  expect say(edit game, "night 2") == fresh
-}
-
-test "the victory gives the stars of the schedule on the board, and a night keeps its best" {
-  var game = Game(3)
-  _ = say(edit game, "drop A C")
-  expect listed_night(edit game, 3) == "  night 3  Who has the bowl?  (started)"
-  expect say(edit game, "B 4:00").ends_with("\nStars: 1 of 3.")
-  expect listed_night(edit game, 3) == "  night 3  Who has the bowl?  *"
-  _ = say(edit game, "restore C")
-  expect say(edit game, "C 5:00").ends_with("\nStars: 2 of 3.")
-  expect say(edit game, "drop B").ends_with("\nStars: 1 of 3.")
-  expect listed_night(edit game, 3) == "  night 3  Who has the bowl?  **"
-  while say(edit game, "undo") != "There's nothing to undo." {}
-  expect listed_night(edit game, 3) == "  night 3  Who has the bowl?  **"
-}
-
-test "the answer, a hint, and a schedule that only works partway through a line earn no stars" {
-  var game = Game(1)
-  for line in ["answer", "hint", "A 5:10 A9 5:00", "A 5:10 A3 +1", "undo"] {
-    _ = say(edit game, line)
-  }
-
-  expect listed_night(edit game, 1) == "  night 1  Just the scones"
-}
-
-test "later nights are listed in order if they have a mark" {
-  var game = Game(1)
-  lines = [
-    "A1 5:10", "night 12", "drop A", "night 10", "night 9", "B1 4:00", "night 1", "night 12",
-    "undo", "A 5:10", "clear", "next",
-  ]
-  for line in lines { _ = say(edit game, line) }
-
-  expect say(edit game, "nights") == """
-      night 1  Just the scones  ***
-      night 2  One oven, two heats
-      night 3  Who has the bowl?
-      night 4  Room for two
-      night 5  Only four hands
-      night 6  Market day
-      night 7  The wedding breakfast
-      night 9  Whatever they order  (started)
-      night 12  Whatever they order  (started)
-    From night 8 on, four to six orders are drawn, so a list can come up again.
-    """
-  _ = say(edit game, "night 12")
-  _ = type_in(edit game, game.board.puzzle.answer)
-  _ = say(edit game, "night 9")
-  _ = say(edit game, "clear")
-  expect say(edit game, "nights")
-    .contains("breakfast\n  night 12  Whatever they order  **\nFrom night 8")
-}
-
-test "a game goes on from what was saved, with nothing to undo" {
-  var game = Game(3)
-  for line in ["drop A C", "B 4:00", "night 2", "drop A", "B1 5:07"] { _ = say(edit game, line) }
-  saved = progress.decode(game.progress.encode()) else panic("the saved game was refused")
-
-  var resumed = Game(saved.night, saved)
-  expect resumed.introduction().join("\n") == say(edit game, "show")
-  expect say(edit resumed, "undo") == "There's nothing to undo."
-  for line in ["nights", "night 3", "restore A"] {
-    expect say(edit resumed, line) == say(edit game, line)
-  }
-}
-
-test "no damage to one byte of a saved game makes a game that can't be played" {
-  var game = Game(3)
-  for line in ["drop A C", "B 4:00", "night 2", "drop A", "B1 5:07"] { _ = say(edit game, line) }
-  var bytes = game.progress.encode().into_bytes()
-  bytes[each(0..bytes.size)] = each("0129,-".bytes)
-  saved = progress.decode(bytes) else return
-  for number in saved.marked_nights() {
-    var resumed = Game(number, saved)
-    expect say(edit resumed, "show").starts_with("Night {number}: ")
   }
 }
 
