@@ -13,16 +13,22 @@ for night in $(seq 1 40) 9223372036854775807; do
   expect_won "night $night"
 done
 
-# Hints lead out of the worst start to the largest night: all 20 jobs are in the wrong place.
-echo 'A 3:00 B 3:00 C 3:00 D 3:00 E 3:00 F 3:00' > moves
-for _ in $(seq 1 21); do
-  { cat moves; echo hint; } | "$PROGRAM" 7 > out
-  sed -n 's/^Try //p' out >> moves
-done
-expect_won "night 7, by hints,"
+# Hints lead out of the worst start, with every job in the wrong place. Night 7 has 20 jobs, and
+# night 46 has 21, which is the most that a night can have.
+expect_hints_to_win() {
+  echo 'A 3:00 B 3:00 C 3:00 D 3:00 E 3:00 F 3:00' > moves
+  for _ in $(seq 0 "$2"); do
+    { cat moves; echo hint; } | "$PROGRAM" "$1" > out
+    sed -n 's/^Try //p' out >> moves
+  done
+  expect_won "night $1, by $2 hints,"
+}
 
-# A hint about a job comes within two seconds. Night 7 has the most jobs, and night 19's are the
-# slowest boards that a search found: an empty one, and a dead end.
+expect_hints_to_win 7 20
+expect_hints_to_win 46 21
+
+# A hint about a job comes within two seconds, on those nights and on night 19. That has the slowest
+# boards that a search found: an empty one, and a dead end.
 expect_quick_hint() {
   printf '%s\nhint %s\n' "$2" "$3" | timeout 2 "$PROGRAM" "$1" > out \
     || { echo "hint $3 on night $1 failed or took too long"; exit 1; }
@@ -30,6 +36,7 @@ expect_quick_hint() {
 }
 
 expect_quick_hint 7 '' A1 'Try A1 from 3:25 to 3:40$'
+expect_quick_hint 46 '' A1 'Try A1 from 4:15 to 4:25$'
 expect_quick_hint 19 '' C1 'Try C1 from 3:25 to 3:35$'
 expect_quick_hint 19 'C4 5:27' C1 'Dead end: no working schedule has C4 at 5:27\.'
 
