@@ -36,9 +36,9 @@ spec fn Board.is_won(self) -> Bool { rules.works(@puzzle.night, @plan) }
 
 fn Board.order_list(self) -> Lines { screens.order_list(@puzzle, @plan) }
 
-fn Board.progress(self) -> Lines { screens.progress(@puzzle.night, @plan) }
+fn Board.chart_and_verdict(self) -> Lines { screens.chart_and_verdict(@puzzle.night, @plan) }
 
-fn Board.show(self) -> Lines { stack([@order_list(), @progress()]) }
+fn Board.show(self) -> Lines { stack([@order_list(), @chart_and_verdict()]) }
 
 pub fn Game.new(number: puzzles.Number, take progress: Progress = Progress {}) -> Game {
   claim result.progress.follows(old progress, result.board.puzzle.night, result.board.plan)
@@ -61,7 +61,7 @@ fn Game.changes_since(self, before: Board) -> Lines {
   if before.puzzle.number != @board.puzzle.number { return @board.show() }
 
   orders = night.orders().filter(order => before.times_of(order) != @board.times_of(order))
-  stack([screens.cards_of(night, @board.plan, orders), @board.progress()])
+  stack([screens.cards_of(night, @board.plan, orders), @board.chart_and_verdict()])
 }
 
 // Every change of the board comes through here. It returns the board that was there.
@@ -112,7 +112,7 @@ fn Game.obey(edit self, command: Command) -> Lines? {
     :go_to(number) => @go_to(number)
     :hint_about(job) => screens.hint_about(@board.puzzle.night, @board.plan, job)
     :simple(:show) => @board.show()
-    :simple(:chart) => @board.progress()
+    :simple(:chart) => @board.chart_and_verdict()
     :simple(:undo) => @undo()
     :simple(:hint) => screens.hint(@board.puzzle.night, @board.plan)
     :simple(:answer) => screens.answer(@board.puzzle)

@@ -112,13 +112,13 @@ fn salvage(night: Night, plan: [Minute?]) -> Plan {
   kept
 }
 
-// Blames the first time that wasn't kept, and drops each kept one that has no part in its trouble.
+// Blames the first time that wasn't kept, along with the kept ones that have a part in its trouble.
 fn diagnose(night: Night, plan: [Minute?], kept: [Minute?]) -> DeadEnd {
   proved require plan.size == night.jobs.size and has_all_that_fit(night, plan, kept, plan.size)
   claim is_to_blame(night, plan, result) and names_what_moves(plan, kept, result)
 
-  dropped = jobs_where(night, job => plan[job] != kept[job])
-  culprit = dropped[0]
+  given_up = jobs_where(night, job => plan[job] != kept[job])
+  culprit = given_up[0]
   var stuck = copy kept
   stuck[culprit] = plan[culprit]
   for job in jobs_where(night, job => kept[job] is not none) {
@@ -128,7 +128,7 @@ fn diagnose(night: Night, plan: [Minute?], kept: [Minute?]) -> DeadEnd {
   }
 
   rivals = jobs_where(night, job => job != culprit and stuck[job] is not none)
-  DeadEnd { job: culprit, rivals, others: dropped[1..] }
+  DeadEnd { job: culprit, rivals, others: given_up[1..] }
 }
 
 // A long chain tells the player most, unless it's a circle or keeps running back in time.

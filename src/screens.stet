@@ -137,7 +137,7 @@ fn verdict(night: Night, plan: [Minute?]) -> Lines {
   lines
 }
 
-pub fn progress(night: Night, plan: [Minute?]) -> Lines {
+pub fn chart_and_verdict(night: Night, plan: [Minute?]) -> Lines {
   claim if rules.works(night, plan) { result.has(good_news) }
 
   stack([chart.draw(night, plan) + [chart.legend], verdict(night, plan)])

@@ -203,7 +203,7 @@ test "whatever the times, all of a mixing is drawn in a bowl, or the verdict say
   var rng = random.new(night.bowls), short = 0
   for _ in 0..100 {
     plan: Plan = night.jobs.map(_ => some(Minute(at("4:30") + 5 * rng.below(12))))
-    lines = progress(night, plan)
+    lines = chart_and_verdict(night, plan)
     for job in night.jobs.filter(job => job.step.need is :bowl) {
       mixing = job.label.pad_end(job.step.minutes * 2 / 5, '=')
       if lines.any(line => line.starts_with("Bowl") and line.contains(mixing)) { continue }

@@ -37,7 +37,7 @@ pub spec fn is_latest(night: Night, plan: [Minute?], schedule: [Minute?]) -> Boo
 fn midnight(night: Night) -> Size { night.jobs.size }
 
 // The event that ends a job's wait, and how long after that event it does so.
-fn wait_end(night: Night, job: Size) -> (Size, Int) {
+fn event_ending_wait(night: Night, job: Size) -> (Size, Int) {
   if night.is_last(job) { (midnight(night), opening) } else { (job + 1, 0) }
 }
 
@@ -50,7 +50,7 @@ fn job_gaps(night: Night, plan: [Minute?], job: Size) -> List<Gap> {
   }
 
   step = night.jobs[job].step
-  (next, offset) = wait_end(night, job)
+  (next, offset) = event_ending_wait(night, job)
   [
     Gap { earlier: midnight(night), later: job, minutes: night.arrival },
     Gap { earlier: job, later: next, minutes: step.minutes + step.wait.least - offset },
@@ -110,7 +110,7 @@ fn make_way(night: Night, first: Size, second: Size, resource: Resource) -> Gap 
   }
 
   (earlier, minutes) = match resource {
-    :bowl => wait_end(night, first)
+    :bowl => event_ending_wait(night, first)
     :baker | :shelf => (first, Int(night.jobs[first].step.minutes))
   }
 
