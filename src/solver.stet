@@ -117,6 +117,12 @@ fn make_way(night: Night, first: Size, second: Size, resource: Resource) -> Gap 
   Gap { earlier, later: second, minutes }
 }
 
+// Picks two trays that need different heats out of a `two_heats` overlap.
+fn at_odds(night: Night, trays: [Size]) -> [Size; 2] {
+  other = trays.first_where(tray => night.jobs[tray].step.need != night.jobs[trays[0]].step.need)
+  [trays[0], other else panic("the trays all need the same heat")]
+}
+
 // Jobs of a clash that can't all hold a resource at once, whatever their times.
 fn rivals_in(night: Night, clash: Clash) -> (Resource, List<Size>) {
   claim every plan: Plan {
@@ -128,7 +134,7 @@ fn rivals_in(night: Night, clash: Clash) -> (Resource, List<Size>) {
   :overlap(shortage, jobs, _) = clash else panic("the recipes' gaps rule out a mistimed job")
   match shortage {
     :too_few(resource) => (resource, copy jobs[..=resource.supply(night)])
-    :two_heats => (Resource.shelf, copy referee.at_odds(night, jobs)[..])
+    :two_heats => (Resource.shelf, copy at_odds(night, jobs)[..])
   }
 }
 
