@@ -1,7 +1,8 @@
 // Puts clashes and hints into words.
 import ./chains { Link }
 import ./clock { Minute, format }
-import ./hints { DeadEnd, Stretch }
+import ./hints { DeadEnd }
+import ./job_hints { Stretch }
 import ./night { Night }
 import ./referee { Clash, Misfit, Shortage }
 

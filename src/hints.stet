@@ -1,11 +1,11 @@
 // Chooses what to tell a player who's stuck.
 import ./chains { Chain }
-import ./clock { Minute, opening }
+import ./clock { Minute }
 import ./gaps { time_of }
 import ./night { Night, Plan }
 import ./referee
 import ./rules
-import ./solver
+import ./solver { can_finish }
 
 // Why a plan can't be finished.
 pub data DeadEnd {
@@ -67,12 +67,6 @@ spec fn has_all_that_fit(night: Night, plan: [Minute?], kept: [Minute?], until: 
       }
     }
   }
-}
-
-fn can_finish(night: Night, plan: [Minute?]) -> Bool {
-  claim result == not solver.is_dead_end(night, plan)
-
-  solver.finish(night, plan) is not none
 }
 
 fn jobs_where(night: Night, test: fn(Size) -> Bool) -> List<Size> {
@@ -205,61 +199,4 @@ pub fn hint(night: Night, plan: [Minute?]) -> Hint? {
   found = solver.finish(night, kept) else panic("the night has no working schedule")
   schedule = chains.tighten(night, kept, found)
   Hint { chain: best_chain(night, kept, schedule, about: dead_end.job), schedule, dead_end }
-}
-
-// Every minute from `first` to `last`, including both.
-pub data Stretch { first: Minute, last: Minute }
-
-spec fn offers(stretches: [Stretch], minute: Int) -> Bool {
-  any stretch in stretches { stretch.first <= minute <= stretch.last }
-}
-
-// Each stretch comes after those before it, with at least a minute between them.
-spec fn are_apart(stretches: [Stretch]) -> Bool {
-  every at, stretch in stretches {
-    stretch.first <= stretch.last
-      and every before in 0..at { stretches[before].last + 1 < stretch.first }
-  }
-}
-
-// The minutes at which a job can start, in order, if the plan's other times stay. There can be
-// several stretches, as when a tray can bake before or after another.
-pub fn working_starts(night: Night, plan: [Minute?], job: Size) -> List<Stretch> {
-  require job < plan.size == night.jobs.size
-  claim are_apart(result)
-
-  // A player who takes any time that's offered can finish, and one who takes any other can't.
-  claim every start: Minute {
-    offers(result, start) == not solver.is_dead_end(night, plan.with_item_at(job, start))
-  }
-
-  // No way to finish with the other times starts the job before the first or after the last.
-  claim every schedule: Plan {
-    if solver.finishes(night, plan.with_item_at(job, none), schedule) {
-      result.size > 0 and result[0].first <= time_of(schedule, job) <= result[result.size - 1].last
-    }
-  }
-
-  claim result.is_empty() == solver.is_dead_end(night, plan.with_item_at(job, none))
-
-  var stretches = List<Stretch>(), tried = copy plan
-  for minute in 0..opening + 1 {
-    invariant are_apart(stretches) and every stretch in stretches { stretch.last < minute }
-    invariant every start: Minute {
-      if start < minute {
-        offers(stretches, start) == not solver.is_dead_end(night, plan.with_item_at(job, start))
-      }
-    }
-
-    tried[job] = minute
-    if not can_finish(night, tried) { continue }
-
-    if edit stretches.last() is some(stretch) and stretch.last + 1 == minute {
-      stretch.last = minute
-    } else {
-      stretches.push(Stretch { first: minute, last: minute })
-    }
-  }
-
-  stretches
 }

@@ -5,6 +5,7 @@ import ./chart
 import ./clock { Minute, format }
 import ./explain
 import ./hints { Hint }
+import ./job_hints
 import ./night { Night, bakers }
 import ./progress { Progress, full_stars, stars_for }
 import ./puzzles { Puzzle }
@@ -187,7 +188,7 @@ pub fn hint_about(night: Night, plan: [Minute?], job: Size) -> Lines {
   claim (hint called) == solver.is_dead_end(night, plan.with_item_at(job, none))
   claim no_hint_needed never called
 
-  stretches = hints.working_starts(night, plan, job)
+  stretches = job_hints.working_starts(night, plan, job)
   if stretches.is_empty() { return hint(night, plan) }
 
   ["Try {night.jobs[job].label} {explain.starts(stretches)}"]

@@ -232,6 +232,12 @@ pub fn finish(night: Night, plan: [Minute?]) -> Plan? {
   search(night, plan, try recipe_gaps(night, plan))
 }
 
+pub fn can_finish(night: Night, plan: [Minute?]) -> Bool {
+  claim result == not is_dead_end(night, plan)
+
+  finish(night, plan) is not none
+}
+
 // Has a job start at least this many minutes later than it does in a schedule.
 fn later_by(night: Night, schedule: [Minute?], job: Size, minutes: Size) -> Gap {
   start = schedule[job] else panic("a working schedule is complete")
