@@ -2,7 +2,7 @@
 // job has no slack if starting it a minute later would clash, and that clash names the next job.
 import ./clock { Minute }
 import ./gaps { time_of }
-import ./night { Night, Plan }
+import ./night { Night, Plan, start_of }
 import ./referee { Clash, Shortage, needs }
 import ./rules
 import ./solver
@@ -23,7 +23,7 @@ fn delayed(schedule: [Minute?], job: Size) -> Plan {
   claim result == a_minute_later(schedule, job)
 
   var later = copy schedule
-  later[job] = (schedule[job] else panic("a working schedule is complete")) + 1
+  later[job] = start_of(schedule, job) + 1
   later
 }
 

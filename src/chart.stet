@@ -1,6 +1,6 @@
 // Draws the night, with two columns for every five minutes.
 import ./clock { Minute, opening }
-import ./night { Night, bakers, letter }
+import ./night { Night, bakers, letter, start_of }
 import ./referee { Clash, Resource, Span }
 import ./rota
 
@@ -150,7 +150,7 @@ fn clash_span(night: Night, plan: [Minute?], clash: Clash) -> Span {
   match clash {
     :before_arrival(_) => Span { from: night.arrival, until: night.arrival }
     :misfit(job, _, _) => {
-      start = plan[job] else panic("a job that doesn't fit has a time")
+      start = start_of(plan, job)
       Span { from: start, until: start }
     }
     :overlap(_, _, span) => span

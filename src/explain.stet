@@ -3,7 +3,7 @@ import ./chains { Link }
 import ./clock { Minute, format }
 import ./hints { DeadEnd }
 import ./job_hints { Stretch }
-import ./night { Night }
+import ./night { Night, start_of }
 import ./referee { Clash, Misfit, Shortage }
 
 // Joins words as in "a, b and c".
@@ -25,7 +25,7 @@ pub fn job_name(night: Night, job: Size) -> Text {
   "{night.jobs[job].label} ({night.jobs[job].step.verb} {dish(night, job)})"
 }
 
-fn start_of(plan: [Minute?], job: Size) -> Minute { plan[job] else panic("the job has no time") }
+pub fn time_in(plan: [Minute?], job: Size) -> Text { format(start_of(plan, job)) }
 
 fn short_wait(night: Night, plan: [Minute?], job: Size) -> Text {
   step = night.jobs[job].step
@@ -51,11 +51,11 @@ fn long_wait(night: Night, plan: [Minute?], job: Size, waited: Int) -> Text {
   }
 
   next = night.jobs[job + 1].label
-  "Spoiled: {facts} {next} leaves it for {waited} min, until {format(start_of(plan, job + 1))}."
+  "Spoiled: {facts} {next} leaves it for {waited} min, until {time_in(plan, job + 1)}."
 }
 
 fn starts_at(night: Night, plan: [Minute?], job: Size) -> Text {
-  "{job_name(night, job)} starts at {format(start_of(plan, job))}"
+  "{job_name(night, job)} starts at {time_in(plan, job)}"
 }
 
 fn misfit(night: Night, plan: [Minute?], job: Size, why: Misfit, limit: Int) -> Text {
@@ -126,9 +126,7 @@ pub fn link(night: Night, held: Link) -> Text {
 }
 
 pub fn dead_end(night: Night, plan: [Minute?], found: DeadEnd) -> Text {
-  timed = ([found.job] + found.rivals).map(
-    job => "{night.jobs[job].label} at {format(start_of(plan, job))}"
-  )
+  timed = ([found.job] + found.rivals).map(job => "{night.jobs[job].label} at {time_in(plan, job)}")
   var text = "Dead end: no working schedule has {timed[0]}"
   if timed.size > 1 { text += " along with {listing(timed[1..])}" }
   text += "."

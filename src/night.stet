@@ -25,6 +25,11 @@ pub data Night {
 // A start time for each of a night's jobs, or none if it hasn't been given one.
 pub type Plan = List<Minute?>
 
+// The time of a job that's known to have one, such as any job of a working schedule.
+pub fn start_of(plan: [Minute?], job: Size) -> Minute {
+  plan[job] else panic("the job has no time")
+}
+
 pub fn letter(order: Size) -> Char {
   require order < 26
 

@@ -3,10 +3,10 @@ import unicode/wrapping
 import ./cards
 import ./chart
 import ./clock { Minute, format }
-import ./explain
+import ./explain { time_in }
 import ./hints { Hint }
 import ./job_hints
-import ./night { Night, bakers }
+import ./night { Night, bakers, start_of }
 import ./progress { Progress, full_stars, stars_for }
 import ./puzzles { Puzzle }
 import ./referee
@@ -142,10 +142,6 @@ pub fn chart_and_verdict(night: Night, plan: [Minute?]) -> Lines {
   claim if rules.works(night, plan) { result.has(good_news) }
 
   stack([chart.draw(night, plan) + [chart.legend], verdict(night, plan)])
-}
-
-fn time_in(schedule: [Minute?], job: Size) -> Text {
-  format(schedule[job] else panic("a working schedule is complete"))
 }
 
 fn chain_lines(night: Night, given: Hint) -> Lines {

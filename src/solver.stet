@@ -5,7 +5,7 @@
 // from there. It never guesses a time, so odd minutes cost it nothing.
 import ./clock { Minute, opening }
 import ./gaps { Gap, Gaps, time_of }
-import ./night { Night, Plan }
+import ./night { Night, Plan, start_of }
 import ./referee { Clash, Resource }
 import ./rules
 
@@ -240,8 +240,7 @@ pub fn can_finish(night: Night, plan: [Minute?]) -> Bool {
 
 // Has a job start at least this many minutes later than it does in a schedule.
 fn later_by(night: Night, schedule: [Minute?], job: Size, minutes: Size) -> Gap {
-  start = schedule[job] else panic("a working schedule is complete")
-  Gap { earlier: midnight(night), later: job, minutes: start + minutes }
+  Gap { earlier: midnight(night), later: job, minutes: start_of(schedule, job) + minutes }
 }
 
 // Finds a way to finish that starts some job later than the schedule does, and none sooner.
