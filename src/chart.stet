@@ -111,7 +111,7 @@ data Spell { heat: Int, span: Span }
 fn spells(night: Night, plan: [Minute?]) -> List<Spell> {
   var found = List<Spell>()
   for tray in rota.bookings(night, plan, :shelf) {
-    :oven(heat) = night.jobs[tray.job].step.need else panic("only baking takes a shelf")
+    heat = night.heat_of(tray.job)
     if edit found.last_where(spell => spell.heat == heat) is some(last) {
       if tray.span.from < last.span.until {
         last.span.until = max(last.span.until, tray.span.until)

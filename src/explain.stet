@@ -78,10 +78,7 @@ fn misfit(night: Night, plan: [Minute?], job: Size, why: Misfit, limit: Int) -> 
   }
 }
 
-fn tray(night: Night, job: Size) -> Text {
-  :oven(heat) = night.jobs[job].step.need else panic("only baking takes a shelf")
-  "{night.jobs[job].label} needs {heat}"
-}
+fn tray(night: Night, job: Size) -> Text { "{night.jobs[job].label} needs {night.heat_of(job)}" }
 
 fn overlap(night: Night, shortage: Shortage, jobs: [Size], during: Str) -> Text {
   :too_few(resource) =

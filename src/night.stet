@@ -113,6 +113,11 @@ pub fn Night.is_last(self, job: Size) -> Bool {
   job + 1 == @jobs.size or @jobs[job + 1].order != @jobs[job].order
 }
 
+pub fn Night.heat_of(self, tray: Size) -> Int {
+  :oven(heat) = @jobs[tray].step.need else panic("only baking takes a shelf")
+  heat
+}
+
 test "orders become labeled jobs" {
   night = Night([:scones, :buns], 240, bowls: 1, shelves: 2)
   expect night.jobs.map(job => job.label).join(" ") == "A1 A2 A3 B1 B2 B3 B4"
