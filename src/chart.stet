@@ -70,10 +70,8 @@ fn order_line(night: Night, plan: [Minute?], order: Size) -> Text {
   var row = Row(night)
   for job in night.jobs_of(order) {
     start = plan[job] else continue
-    step = night.jobs[job].step
-    done = start + step.minutes
-    until = referee.wait_end(night, plan, job) else (done + step.wait.least)
-    row.paint(Span { from: done, until }, '~')
+    done = start + night.jobs[job].step.minutes
+    row.paint(referee.waiting(night, plan, job, done), '~')
   }
 
   // The work goes on top, so that a wait can't hide a job that's out of order.
@@ -146,6 +144,12 @@ fn heat_line(night: Night, plan: [Minute?], clashes: [Clash]) -> Text {
   row.line("Oven heat")
 }
 
+// `from` and `until` count the minutes since the job ended.
+fn part_of_wait(night: Night, plan: [Minute?], job: Size, from: Int, until: Int) -> Span {
+  done = start_of(plan, job) + night.jobs[job].step.minutes
+  Span { from: done + from, until: done + until }
+}
+
 fn clash_span(night: Night, plan: [Minute?], clash: Clash) -> Span {
   match clash {
     :before_arrival(_) => Span { from: night.arrival, until: night.arrival }
@@ -154,15 +158,10 @@ fn clash_span(night: Night, plan: [Minute?], clash: Clash) -> Span {
       Span { from: start, until: start }
     }
     :overlap(_, _, span) => span
-    :short_wait(job, waited) | :long_wait(job, waited) => {
-      over = referee.wait_end(night, plan, job) else panic("a wait that clashes has an end")
-      wait = night.jobs[job].step.wait
-      if waited < wait.least {
-        Span { from: over, until: over + wait.least - waited }
-      } else {
-        Span { from: over + wait.most - waited, until: over }
-      }
-    }
+    :short_wait(job, waited) =>
+      part_of_wait(night, plan, job, waited, night.jobs[job].step.wait.least)
+    :long_wait(job, waited) =>
+      part_of_wait(night, plan, job, night.jobs[job].step.wait.most, waited)
   }
 }
 

@@ -46,6 +46,13 @@ pub fn wait_end(night: Night, plan: [Minute?], job: Size) -> Minute? {
   if night.is_last(job) { opening } else { plan[job + 1] }
 }
 
+// The wait after a job that ends at `done`. It counts as its shortest until the next job has a
+// time, and is empty if that's put before this one ends.
+pub fn waiting(night: Night, plan: [Minute?], job: Size, done: Int) -> Span {
+  over = wait_end(night, plan, job) else (done + night.jobs[job].step.wait.least)
+  Span { from: done, until: max(done, over) }
+}
+
 // When a job holds a resource. It's none if the job has no time, or doesn't need that resource.
 pub fn holding(night: Night, plan: [Minute?], job: Size, resource: Resource) -> Span? {
   from = try plan[job]
@@ -53,10 +60,7 @@ pub fn holding(night: Night, plan: [Minute?], job: Size, resource: Resource) -> 
   done = from + step.minutes
   match (resource, step.need) {
     (:baker, :hands | :bowl) | (:shelf, :oven(_)) => Span { from, until: done }
-    (:bowl, :bowl) => {
-      emptied = wait_end(night, plan, job) else (done + step.wait.least)
-      Span { from, until: max(done, emptied) }
-    }
+    (:bowl, :bowl) => Span { from, until: waiting(night, plan, job, done).until }
     else => none
   }
 }
