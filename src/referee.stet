@@ -47,8 +47,8 @@ pub fn wait_end(night: Night, plan: [Minute?], job: Size) -> Minute? {
 }
 
 // The wait after a job that ends at `done`. It counts as its shortest until the next job has a
-// time, and is empty if that's put before this one ends.
-pub fn waiting(night: Night, plan: [Minute?], job: Size, done: Int) -> Span {
+// time, and is empty if that's put before this one ends. It's inline for the solver's speed.
+pub inline fn waiting(night: Night, plan: [Minute?], job: Size, done: Int) -> Span {
   over = wait_end(night, plan, job) else (done + night.jobs[job].step.wait.least)
   Span { from: done, until: max(done, over) }
 }
