@@ -1,180 +1,144 @@
 # Everything Warm at Six
 
-A scheduling puzzle for the terminal. Ana and Ben have a list of loaves and pastries, a bowl or two
-and one oven. You give each job a start time, so that no dough spoils and everything is warm when
-the shop opens at six. There's a week of order lists, and one is drawn for each night after that.
+This is a scheduling puzzle for the terminal. Two bakers, Ana and Ben, have a list of loaves and
+pastries, a bowl or two and one oven. You give each job a start time, so that no dough spoils and
+everything is warm when the shop opens at six. There's a week of order lists, and one is drawn for
+each night after that.
 
-    stet build              # writes tmp/main
-    tmp/main                # starts on night 1
-    tmp/main 2              # starts on night 2
-    tmp/main --save bakery  # keeps your progress in that file, and starts where you left off
+## Win a night
+Build the game, and then start night 2 with the muffins (A) at 4:55 and the scones (B) at 5:10:
 
-`A1 4:55` starts a job, `A 4:55` starts a whole order with its shortest waits, and `A1 +5` moves a
-job. `hint` shows a chain of jobs with no slack left, and says if your times are a dead end. `help`
-has the rest. On night 2, `A 5:00 B 5:00` draws this, below the two recipe cards:
+    stet build
+    echo 'A 4:55 B 5:10' | tmp/main 2
+
+The game prints a recipe card for each order, and ends with this:
 
                   5:00  5:15  5:30  5:45  6:00
-    A Muffins  |  A1====A2==A3######~~~~~~|
-    B Scones   |  B1==~~B2====B3####~~~~~~|
+    A Muffins  |A1====A2==A3######~~~~~~~~|
+    B Scones   |  .   B1==~~B2====B3####~~|
                |--------------------------|
-    Ana        |  A1====A2==  .     .     |
-    Ben        |  B1==  B2====.     .     |
-    Bowl 1     |  A1====.     .     .     |
-    No bowl!   |  B1==~~.     .     .     |
-    Shelf 1    |  .     .   A3######.     |
-    Shelf 2    |  .     .     B3####.     |
-    Oven heat  |  .     .   --??????.     |
-    Clashes    |  !!!!!!.     !!!!!!.     |
+    Ana        |A1====A2==  B2====  .     |
+    Ben        |  .   B1==    .     .     |
+    Bowl 1     |A1====B1==~~  .     .     |
+    Shelf 1    |  .     . A3######B3####  |
+    Shelf 2    |  .     .     .     .     |
+    Oven heat  |  .     . 180-----220---  |
     = hands   # oven   ~ waiting   ! clash   (two columns are five minutes)
 
-    ! No bowl: from 5:00 to 5:15, A1 and B1 each need one, and the kitchen has 1.
-    ! Two heats: from 5:30 to 5:45, A3 needs 180 and B3 needs 220.
+         (   )   (   )
+          )  (    )  (        Six o'clock, and everything is warm!
+        (_/_/_/_/_/_/_/_)
 
-"Oven heat" has `?` just where a "Two heats" clash has its `!`. In the columns that are left, each
-spell at one heat is drawn as its heat and then dashes, or just dashes if it has fewer than three.
+    Ben puts out the muffins and scones, and Ana opens the door. Type next for
+    another night.
+    Stars: 3 of 3.
 
-## A hint about one job
-`hint A1` gives the earliest and the latest minute at which A1 starts in any working schedule that
-keeps your other times. Unlike a card's brackets, it goes by all the orders that are left.
+The scones take the bowl as the muffins leave it, and go into the oven as the muffins come out.
 
-    Try A1 from 3:25 to 3:40
-    Try A2 4:25
-    Try C3 4:55-5:00 or 5:15-5:20
+## How to play
+Run `tmp/main` to start on night 1, and type one line at a time. Each order is a row of jobs, such
+as A1, A2 and A3, with a wait after each. You win with a *working schedule*, which gives every job a
+time and keeps these rules:
+- No job starts before the bakers come in, and each baker does one job at a time.
+- Every wait is within its recipe's limits. An order's last wait ends at 6:00.
+- There are enough bowls for the doughs, and enough oven shelves for the trays.
+- Trays that share the oven need the same heat.
 
-Every time that it offers works. If some minutes between the earliest and the latest don't, it lists
-those that do, as in the last line. The job's own time is set aside, so you can ask how far a job can
-move, even once you've won. If no working schedule keeps your other times, you get what `hint` alone
-would print. Asking changes nothing.
+The game hands out the bakers, bowls and shelves. If a move breaks a rule, the game still makes it,
+marks the *clash* on the chart with `!`, and explains it below.
 
-## Drops and stars
-`drop C` takes an order off tonight's list and forgets its times, and `restore C` brings it back,
-unplaced. Both take several letters. You can drop two orders at most, and must keep one. A dropped
-order has no part in the chart, clashes, hints, `answer` or victory, and its jobs can't be moved.
-Letters, the arrival and the kitchen don't change. `undo` takes a drop or a restore back, and
-`clear` alone leaves drops.
+| Type | To |
+|-|-|
+| `A1 4:55` | start a job at that time |
+| `A 4:55` | start a whole order, with its shortest waits |
+| `A1 +5` | move a job later, or sooner with `-5` |
+| `clear A1` | take back a job's time. `clear` alone takes back all the times, but leaves drops |
+| `undo` | take back a move, a drop, a restore or a change of night, within this run |
+| `hint`, `hint A1` | get help with the whole night, or with one job |
+| `answer` | see a working schedule |
+| `drop C`, `restore C` | take orders off the list, or bring them back with no times |
+| `nights`, `night 3`, `next` | list the nights, or go to any of them |
+| `help`, `quit` | see all the commands, or leave |
 
-A working schedule earns three stars, less one for each dropped order. Each night keeps its best,
-even through `undo`. `nights` shows those, or "(started)" for a night with just a time or a drop,
-and lists the later nights that have either mark.
+### Hints
+`hint` shows a chain of jobs with no slack left, and a time to try. It also tells you if your times
+are a *dead end*, which means that no working schedule keeps them all.
 
-## Coming back
-Each night keeps its times and drops when you leave it. `undo` goes back through moves and changes
-of night, within this run only.
+`hint A1` lists the minutes at which A1 can start in a working schedule that keeps your other times,
+as in "Try A1 from 3:25 to 3:40" or "Try C3 4:55-5:00 or 5:15-5:20". It goes by all the orders,
+whereas the times in a card's brackets go by that order alone. It sets the job's own time aside, so
+you can ask how far a job can move, even once you've won. If your other times are a dead end, you
+get what `hint` alone would print.
 
-`--save FILE` keeps every night's times, drops and stars, and the night that you're on. The game
-opens on that night unless you give another. A missing or empty file is a new game. Without the
-option, no file is read or written.
+### Drops and stars
+A working schedule earns three stars, less one for each order that you've dropped. You can drop two
+orders at most, and must keep one. Each night keeps its best stars, even through `undo`, and keeps
+its times and drops when you leave it. `nights` shows the stars, or "(started)" for a night with
+just a time or a drop.
 
-Each change is saved before its screen is printed, so a kill can lose only a line that wasn't
-answered. If saving fails, play goes on, and each screen ends with "Not saved." until the file is up
-to date again.
+## Saving
+`tmp/main --save bakery` keeps every night's times, drops and stars in the file `bakery`. The game
+opens on the night that you left, unless you give another. A missing or empty file is a new game.
+Without `--save`, no file is read or written.
 
-The game looks at the file before every reply, even to a line that changes nothing or is refused.
-- If it's missing or empty, and you have anything to keep, it's saved again.
-- If it's up to date, it isn't written.
-- If it holds anything but what this game last read or saved, such as a backup that you've restored,
-  it's left alone. Play goes on with your own board, and every reply ends with "Not saved." until
-  the file is gone, empty or as it was.
+The game looks at the file before every reply, so a kill can lose only a line that wasn't answered.
+- If the file is missing or empty, and you have anything to keep, the game saves.
+- If it holds what this game last read or saved, the game saves unless it's up to date.
+- If it holds anything else, such as a backup that you've restored, the game leaves it alone until
+  it's gone, empty or as it was.
 
-`quit` doesn't look, so the game can't protect a file that's lost after its last reply. Nor can it
-protect one that you put there in the instant that a line is being saved.
+If the file has to be left alone, or saving fails, play goes on. Each reply then ends with
+"Not saved." until the file is up to date again.
 
-In two cases the game prints only an error, exits with 1, and leaves the file as it is:
-- `FILE isn't a saved game`: it can't be read, is cut short, or holds something that the game
-  couldn't have saved. Checking takes about a second for every 130 drawn nights in it.
-- `FILE is in use`: another running game has it. A game has its file from the start, even if it can
-  only read it, and saves at its next line once it can write. Two games that can only read a file
-  may both play, but neither can save while the other is running.
+In two cases the game won't start. It prints an error, exits with 1, and leaves the file as it is.
+- "FILE isn't a saved game" means that the file can't be read, is cut short, or holds something that
+  the game couldn't have saved. Checking takes about a second for every 130 drawn nights in it.
+- "FILE is in use" means that another running game has it. A game has its file from the start, even
+  if it can only read it, and saves at its next line once it can write.
 
-A symbolic link to the file stays the same file. A hard link becomes a separate copy at the first
-save.
+Saving has these limits:
+- `quit` doesn't look at the file, so the game can't protect one that's lost after its last reply.
+- A file that you put there in the instant that a line is being saved can be overwritten.
+- Two games that can only read a file may both play. If it's then made writable, neither can save
+  until the other has quit.
+- A symbolic link to the file stays the same file, but a hard link becomes a separate copy at the
+  first save.
 
 ## What's proved
-The proofs cover what the game works out from a board, which is a night's list and your times for
-it. With orders dropped, they hold for the orders that are left. Three things around every rule
-below are only tested:
-- That your line is read as you meant it, and the answer is for that job and the board that you see.
-- That the printed words and the chart say what was worked out.
-- That an answer comes at all, with no crash and no endless search. Just two parts are proved never
-  to crash: deciding whether you've won, and following a hint's chain from job to job.
-
-**The rules**
-- The game accepts every working schedule, and no other. In a working schedule (src/rules.stet),
-  every job has a time, no minute needs more than two bakers or more bowls or shelves than there
-  are, the trays in the oven all want one heat, and every wait is within its recipe's limits.
-- In such a schedule, each order's steps come in turn, after the bakers arrive, and end by six.
-- A night's jobs are its recipes' steps, all of them and in order. A dropped order has none.
-- Two orders are dropped at most, and never all of them.
-- There's a clash exactly when your times so far break one of those rules, or leave too little or
-  too much room for the jobs of an order that you haven't placed yet.
-- Each clash is real: the jobs that it names break that rule, and its minutes and limits are true.
-- There's never a clash if some working schedule keeps all your times.
-- If nothing clashes so far, each order's remaining steps have times that fit its recipe, and no
-  card says "(no time fits)". The orders may still get in each other's way.
-- Each minute with too few bakers, bowls or shelves is in a clash that says so.
-
-**Bakers, bowls and shelves**
-- Each job that needs one is handed one, once, for just the minutes that it needs it.
-- A dough has one of the kitchen's bowls in every minute of its mixing, or "No bowl" names it.
+Stet's compiler proves these things about what the game works out, for every night and any times,
+with or without drops. The rules that it goes by are in src/rules.stet.
+- The game accepts every working schedule, and no other. Its two messages that say you've won come
+  only when your schedule works.
 - No baker, bowl or shelf is handed two jobs in the same minute.
-- Unless your times clash, jobs get only what the kitchen has, so there's no third baker.
+- If your times break a rule, there's a clash. Each clash is real, and there's none if some working
+  schedule keeps all your times.
+- `hint` finds a dead end exactly when there is one. If you could finish before taking its advice,
+  you still can.
+- No job in a hint's chain can start a minute later by itself, except perhaps a last one that's
+  "where you put it".
+- A hint about one job offers all the minutes that can work with your other times, and no others.
+- Only a working schedule earns stars, and nothing that you type takes them away.
+- A hint changes nothing, and nor does a line that the game refuses.
 
-**Winning**
-- Whatever you type, the game shows neither the victory screen nor "Your schedule works" unless the
-  times on the board work. The proof covers the two places in the code that make those messages, and
-  wouldn't notice a third.
-- When a line of moves, drops or restores leaves a working schedule, the reply has the line that
-  says you've won. So do the replies to `chart` and `show`.
-- A line that the game refuses changes nothing.
-
-**Stars and progress**
-- If a line leaves a working schedule on the board, that night's stars rise to three less its drops,
-  unless they're higher already. Nothing else that you type changes any night's stars, so they never
-  go down.
-- A line changes no times or drops but those of the night that it leaves you on.
-- What the game tries to save is up to date: it has the night that you're on, that night's times and
-  drops, and at least the stars that those earn. Getting it to the file and back is only tested.
-
-**Hints**
-- `hint` alone reports a dead end exactly when no working schedule keeps your times.
-- A card's brackets never leave out a time that could work with your other times.
-- The times that a dead end blames can't all be in one working schedule. The hint's way to finish
-  gives up the times that it says it does, and keeps all your others.
-- The time to try after a chain isn't one that you already have for that job. If you could finish
-  before taking it, you still can.
-- Starting any one job of a chain a minute later would break the rule that's given under it. The
-  next job in the chain, or the opening, is what holds it there, to the minute.
-- The hint's way to finish is as late as it can be: the jobs whose times it chose can't start later,
-  alone or together, unless another starts sooner.
-- A chain has no job twice, unless it ends by coming back to one of its own. If it ends at a job
-  "where you put it", that job is at your time, and may have slack.
-- A hint about one job offers, in order, just the minutes at which that job starts in some working
-  schedule that keeps your other times. So none is a dead end, and no such schedule starts the job
-  before the first or after the last. You get the plain hint exactly when there's no such schedule.
-- Asking for either kind of hint changes no times, drops or stars, and nothing that `undo` takes back.
-
-## What's checked on every call
-It's proved that these checks can't be skipped.
-- The game judges each schedule that it finds, just as it would judge yours. So each night that's
-  offered has a working schedule, and a hint's times come from one.
-- The schedule that `answer` gives still works once orders are dropped, so a shorter list can be won.
-- The job that a hint says to try is in the chain that's shown.
+That each night can be won is checked on every call. The game finds a schedule and judges it as it
+would yours before it offers the night, and judges it again when you drop an order.
 
 ## What's only tested
-- That a night's number yields an order list, with the bakers coming in as late as they can.
-- That following the hints wins, and that a dead end blames no more times than it has to.
-- That a hint about one job comes within two seconds. The slowest that was found takes about half a
-  second (test/run.sh).
-- That every broken rule gets a clash of its own, and that an overlap is timed from start to end.
-- That when a card says "(no time fits)", one of the clashes is about that card's order.
-- That a card's brackets are no wider than its order allows.
-- Reading your commands, making their moves, drops and restores, and `undo`.
-- That a night opens with the times and drops that you left there.
-- Saving: that a saved game reads back, that other files are refused or left alone, that a lost file
-  is saved again, and that one game has a file at a time. It's tried with kills, power cuts, failing
-  disks and a second game, on a simulated machine (src/main.tests), with random deletions, moves and
-  copies (src/save_file.tests), and with kills, second games and lost files on a real disk
-  (test/save.sh).
-- All the printed words and the chart. Schedules at odd minutes are typed in and judged by a plain
-  model (src/model.tests), their charts are read back, and the times in printed hints are added up.
-  The heat row of random boards is compared with a minute-by-minute model (src/chart.tests).
+The tests check these things, but no proof covers them:
+- Your line is read and carried out as you meant it, and the words and the chart that you see say
+  what the game worked out.
+- The game answers, with no crash or endless search. A hint about one job takes under two seconds.
+- Every broken rule gets a clash of its own, and following the hints wins the night.
+- A night opens as you left it, and saving works as described above, even with kills, power cuts,
+  failing disks and a second game.
+
+## Working on the code
+Start at src/game.stet, which answers each line. The referee finds clashes, the solver finds
+schedules, and `keep` in src/save_file.stet decides when to save. Claims sit in the functions that
+they're about, and their longer terms and lemmas are in src/proofs/. NOTES.md has the finer rules.
+
+    stet prove --thorough           # add --list-claims to see all that's proved
+    stet test --thorough --scripts
+
+src/rules.stet, the other spec functions and the tests' plain models resemble the code on purpose.
+Never merge them with what they check, since one slip would then change both.

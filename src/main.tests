@@ -10,6 +10,33 @@ pub fn played(arguments: Str, input: Str = "") -> Text {
   run.stdout.strip_prefix("{screens.welcome}\n\n") else panic("there's no welcome")
 }
 
+test "README.md's example wins night 2, as shown there" with scenarios {
+  with_game(() => {
+    ending = """
+                    5:00  5:15  5:30  5:45  6:00
+      A Muffins  |A1====A2==A3######~~~~~~~~|
+      B Scones   |  .   B1==~~B2====B3####~~|
+                 |--------------------------|
+      Ana        |A1====A2==  B2====  .     |
+      Ben        |  .   B1==    .     .     |
+      Bowl 1     |A1====B1==~~  .     .     |
+      Shelf 1    |  .     . A3######B3####  |
+      Shelf 2    |  .     .     .     .     |
+      Oven heat  |  .     . 180-----220---  |
+      = hands   # oven   ~ waiting   ! clash   (two columns are five minutes)
+
+           (   )   (   )
+            )  (    )  (        Six o'clock, and everything is warm!
+          (_/_/_/_/_/_/_/_)
+
+      Ben puts out the muffins and scones, and Ana opens the door. Type next for
+      another night.
+      Stars: 3 of 3.
+      """
+    expect played("2", "A 4:55 B 5:10\n").ends_with("\n\n{ending}\n\n")
+  })
+}
+
 test "each line is answered as it arrives, until quit" with scenarios {
   with_game(() => {
     game = start_command("")
