@@ -55,7 +55,8 @@ With orders dropped, these hold for the orders that are left.
 - A clash across jobs with no time puts one `!` where the job that "can't start" starts.
 - In the heat row, trays that overlap at one heat share a spell, and a tray that goes in as the last
   comes out starts a new one. The row has `?` where a "Two heats" clash has its `!`. Each piece of a
-  spell that's left is drawn as its heat and then dashes, or just dashes if it's under three columns.
+  spell that's left is drawn as its heat and then dashes, or just dashes if it has fewer than three
+  columns.
 
 ### Hints
 - A hint's chain belongs to one way of finishing, which is as late as it can be. A way that starts
@@ -81,8 +82,9 @@ With orders dropped, these hold for the orders that are left.
   stays empty until I have something to keep: a time, a drop, a star or any night but the first. A
   starting NIGHT counts too, and so does a save that failed, until the file is next up to date.
 - A starting NIGHT can't be undone.
-- "Not saved." can follow a reply or the opening night, but not the welcome. A saved game that's up
-  to date never gets it, even if it's read-only, or a save failed and I took the change back.
+- "Not saved." can follow a reply or the opening night, but not the welcome. A read-only saved game
+  gets it from the first change. After a failed save, taking the change back ends it, if the saved
+  game in the file is then up to date.
 - During play, a file that can no longer be read or that another game has is left alone, with
   "Not saved." If the name comes to lead to any other file, the game takes it if rule 15 allows.
 - A save that fails at its very end may still have reached the file, so the game counts what it

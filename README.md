@@ -81,7 +81,8 @@ just a time or a drop.
 opens on the night that you left, unless you give another. A missing or empty file is a new game.
 Without `--save`, no file is read or written.
 
-The game looks at the file before every reply, so a kill can lose only a line that wasn't answered.
+Each change is saved before its reply is printed, so a kill can lose only a line that wasn't
+answered. The game looks at the file before every reply, even to a line that changes nothing.
 - If the file is missing or empty, and you have anything to keep, the game saves.
 - If it holds what this game last read or saved, the game saves unless it's up to date.
 - If it holds anything else, such as a backup that you've restored, the game leaves it alone until

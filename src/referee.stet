@@ -244,8 +244,7 @@ pub fn clashes(night: Night, plan: [Minute?]) -> List<Clash> {
   claim every clash in result { is_real(night, plan, clash) }
   claim every minute: Int { reports_crowding(night, plan, result, minute) }
 
-  // The chains rely on this, to blame a delay on the job's own next step whenever that's in the
-  // way.
+  // The chains rely on this, to blame a delay on the job's own next step if that's in the way.
   claim every job in 0..plan.size {
     if is_cut_short(night, plan, job) { has_short_wait(result, job) }
   }

@@ -23,8 +23,8 @@ pub type SaveFile {
 
 // What a look at the file finds.
 type Found =
-  | nothing  // it's missing or empty
-  | last_save
+  | nothing         // it's missing or empty
+  | last_save       // it's just as this game last read or saved it
   | in_doubt        // it's this game's own, but a failed save may or may not have reached the disk
   | something_else  // this includes a file that can't be read, or that another game has
 
